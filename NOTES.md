@@ -1,0 +1,23 @@
+# Notes
+
+## Open questions
+SPEC.md is silent on these. Each has the answer that the package gives today.
+
+- **May changes arrive out of date order?** Yes. A backdated change is accepted if it's valid on its
+  date and every later change still is. Later changes stay with the items that they were recorded
+  for, even if those items' paths now read differently.
+- **What happens to the contents of a removed item?** They're removed with it, at the same moment.
+  Nothing that was removed comes back.
+- **Is "a given ancestor" an item or a path?** An item, so the search follows it through its own
+  renames and moves, and never strays into another item that later took its name.
+- **When is "now"?** The caller says, since changes may be dated in the future.
+
+## Rules that must always hold
+1. At any moment, a path names at most one item.
+2. A reused name never joins two items' histories.
+3. An item's reported paths cover its lifetime without gaps or overlaps, including the changes that
+   came from renaming or moving its ancestors.
+4. A search under an ancestor finds everything that was there during the period, and nothing else.
+5. A change is stored once, however many descendants it affects.
+6. A change never alters what a path meant before the change's date.
+7. A refused change leaves the history as it was.
