@@ -1,0 +1,132 @@
+// Where each item was at every moment.
+//
+// An item only knows its own parent and name. A path is worked out when it's asked for, so moving
+// an item touches none of its descendants.
+
+import ./timeline { Timeline }
+
+pub type Id = distinct Int
+
+// The top of the hierarchy, which always exists.
+pub const root: Id = Id(0)
+
+pub data Place { parent: Id, name: Text }
+
+// `children` holds the same facts as `places`, but by parent and name. Neither keeps an empty
+// entry, so a change that's undone leaves nothing behind.
+pub type Tree { places: Map<Id, Timeline<Place>>, children: Map<Id, Map<Text, Timeline<Id>>> }
+  claim every at: Moment { place_in(@places, root, at) is none }
+  claim every item: Id, at: Moment {
+    if place_in(@places, item, at) is some(place) {
+      child_in(@children, place.parent, place.name, at) == item
+    }
+  }
+  claim every parent: Id, name: Text, at: Moment {
+    if child_in(@children, parent, name, at) is some(item) {
+      place_in(@places, item, at) is some(place) and place.parent == parent and place.name == name
+    }
+  }
+
+pub fn Tree.new() -> Tree { Tree { places: Map(), children: Map() } }
+
+// An item inside a removed one still has a place, though it has no path.
+pub fn Tree.place(self, item: Id, at: Moment) -> read Place? { place_in(@places, item, at) }
+
+pub fn Tree.child(self, parent: Id, name: Str, at: Moment) -> Id? {
+  child_in(@children, parent, name, at)
+}
+
+// Whether these names, from the root down, lead to `item` at that moment. This is what "a path
+// names an item" means in every claim, and it doesn't use the index of children.
+pub spec fn Tree.has_path(self, item: Id, names: [Text], at: Moment) -> Bool {
+  decreases names.size
+
+  name = names.last() else return item == root
+  place = @place(item, at) else return false
+  place.name == name and @has_path(place.parent, names[..names.size - 1], at)
+}
+
+// Returns the item that had this path.
+pub fn Tree.resolve(self, names: [Text], at: Moment) -> Id? {
+  // There's only one result, so no two items ever have the same path.
+  claim every item: Id { @has_path(item, names, at) == (result == item) }
+
+  var found: Id? = root
+  for depth, name in names {
+    invariant every item: Id { @has_path(item, names[..depth], at) == (found == item) }
+
+    if found is some(parent) { found = @child(parent, name, at) }
+  }
+
+  found
+}
+
+// Puts an item in a place from `from` onward, or takes it out of the tree if that's none. The place
+// has to be vacant, and neither it nor the item may have a later change.
+pub fn Tree.put(edit self, item: Id, from: Moment, target: Place?) {
+  require item != root and @next_move(item, from) is none
+  require if target is some(place) { @stays_vacant(place, from) }
+
+  claim every other: Id, at: Moment {
+    @place(other, at)
+      == if other == item and at >= from { target } else { (old self).place(other, at) }
+  }
+
+  if @place(item, from) is some(place) { set_child(edit @children, place, from, none) }
+  if target is some(place) { set_child(edit @children, place, from, item) }
+  set_place(edit @places, item, from, target)
+}
+
+// Returns the first moment after `at` when the item's own place changes.
+fn Tree.next_move(self, item: Id, at: Moment) -> Moment? { (try @places.get(item)).next_change(at) }
+
+fn Tree.stays_vacant(self, place: Place, from: Moment) -> Bool {
+  claim if result {
+    every at: Moment { at < from or @child(place.parent, place.name, at) is none }
+  }
+
+  names = @children.get(place.parent) else return true
+  holders = names.get(place.name) else return true
+  holders.get(from) is none and holders.next_change(from) is none
+}
+
+fn place_in(places: Map<Id, Timeline<Place>>, item: Id, at: Moment) -> read Place? {
+  (try places.get(item)).get(at)
+}
+
+fn child_in(children: Map<Id, Map<Text, Timeline<Id>>>, parent: Id, name: Str, at: Moment) -> Id? {
+  (try (try children.get(parent)).get(name)).get(at)
+}
+
+fn set_place(edit places: Map<Id, Timeline<Place>>, item: Id, from: Moment, target: Place?) {
+  claim every other: Id, at: Moment {
+    place_in(places, other, at)
+      == if other == item and at >= from { target } else { place_in(old places, other, at) }
+  }
+
+  edit timeline = places.get_or_insert(item, Timeline.new())
+  timeline.set(from, target)
+  if timeline.entries.is_empty() { _ = places.swap_remove(item) }
+}
+
+fn set_child(
+  edit children: Map<Id, Map<Text, Timeline<Id>>>,
+  place: Place,
+  from: Moment,
+  holder: Id?,
+) {
+  claim every parent: Id, name: Text, at: Moment {
+    child_in(children, parent, name, at)
+      == if parent == place.parent and name == place.name and at >= from {
+        holder
+      } else {
+        child_in(old children, parent, name, at)
+      }
+  }
+
+  edit names = children.get_or_insert(place.parent, Map())
+  edit timeline = names.get_or_insert(place.name, Timeline.new())
+  timeline.set(from, holder)
+  if timeline.entries.is_empty() { _ = names.swap_remove(place.name) }
+  if names.is_empty() { _ = children.swap_remove(place.parent) }
+}
