@@ -61,11 +61,18 @@ pub fn Tree.resolve(self, names: [Text], at: Moment) -> Id? {
   found
 }
 
+// Whether `ancestor` is the item itself or is above it. An item exists while it's within the root.
+pub fn Tree.is_within(self, item: Id, ancestor: Id, at: Moment) -> Bool {
+  var current = item
+  while current != ancestor { current = (@place(current, at) else return false).parent }
+  true
+}
+
 // Puts an item in a place from `from` onward, or takes it out of the tree if that's none. The place
-// has to be vacant, and neither it nor the item may have a later change.
+// has to be vacant or the item's own, and neither it nor the item may have a later change.
 pub fn Tree.put(edit self, item: Id, from: Moment, target: Place?) {
   require item != root and @next_move(item, from) is none
-  require if target is some(place) { @stays_vacant(place, from) }
+  require if target is some(place) { target == @place(item, from) or @stays_vacant(place, from) }
 
   claim every other: Id, at: Moment {
     @place(other, at)

@@ -1,0 +1,62 @@
+// What can happen to an item, and when that's allowed.
+
+import ./path_text
+import ./tree { Id, Place, Tree, root }
+
+// A change as it's stored. It refers to items by id, so its meaning doesn't depend on their paths.
+pub data Event { at: Moment, item: Id, effect: Effect }
+
+pub type Effect = created(Place) | renamed(Text) | moved(Id) | removed
+
+pub table Reason | message: Str {
+  no_such_item   | "the item doesn't exist at that time"
+  no_such_parent | "the parent doesn't exist at that time"
+  name_taken     | "another item has that path at that time"
+  bad_name       | "a name can't be empty or contain a slash"
+  inside_itself  | "an item can't be moved inside itself"
+  is_root        | "the root can't be changed"
+  out_of_order   | "a later change has been recorded"
+}
+
+// Applies an event to a tree that has no later ones.
+pub fn apply(edit tree: Tree, event: Event) fails Reason {
+  claim if fails { identical(tree, old tree) }
+
+  // It changes the place of one item, and only from its own date.
+  claim every item: Id, at: Moment {
+    if item != event.item or at < event.at { tree.place(item, at) == (old tree).place(item, at) }
+  }
+
+  if event.item == root { fail :is_root }
+  target = place_after(tree, event)
+  if target is some(place) { check_place(tree, event.item, place, event.at) }
+
+  // allow(slow-guard): the loops in its checks are binary searches.
+  tree.put(event.item, event.at, target)
+}
+
+fn place_after(tree: Tree, event: Event) -> Place? fails Reason {
+  match event.effect {
+    :created(place) => place
+    :renamed(name) => Place { ..place_before(tree, event), name }
+    :moved(parent) => Place { ..place_before(tree, event), parent }
+    :removed => {
+      _ = place_before(tree, event)
+      none
+    }
+  }
+}
+
+fn place_before(tree: Tree, event: Event) -> Place fails Reason {
+  if not tree.is_within(event.item, root, event.at) { fail :no_such_item }
+  tree.place(event.item, event.at) else panic("an item below the root has a place")
+}
+
+fn check_place(tree: Tree, item: Id, place: Place, at: Moment) fails Reason {
+  if not path_text.is_name(place.name) { fail :bad_name }
+  if not tree.is_within(place.parent, root, at) { fail :no_such_parent }
+  if tree.is_within(place.parent, item, at) { fail :inside_itself }
+  if tree.child(place.parent, place.name, at) is some(holder) and holder != item {
+    fail :name_taken
+  }
+}

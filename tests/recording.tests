@@ -1,0 +1,91 @@
+import pathtime { Action, Change, History, Reason, Refusal, root }
+import ./helpers { day, history_of }
+
+test "a path means what it meant on the date" {
+  var history = history_of(["/Sales", "/Overseas"])
+  emea = history.create(day(2), "/Sales/EMEA")
+  history.rename(day(3), "/Sales", "Revenue")
+  history.move(day(4), "/Revenue/EMEA", "/Overseas")
+  history.remove(day(5), "/Overseas")
+
+  n = each(0..7)
+  expect history.resolve("/Sales/EMEA", day(n)) == if n == 2 { emea } else { none }
+  expect history.resolve("/Revenue/EMEA", day(n)) == if n == 3 { emea } else { none }
+  expect history.resolve("/Overseas/EMEA", day(n)) == if n == 4 { emea } else { none }
+  expect history.resolve("/", day(n)) == root
+}
+
+test "a change takes effect at its own moment" {
+  history = history_of(["/a"])
+  expect history.resolve("/a", day(1) - 1us) is none
+  expect history.resolve("/a", day(1)) is not none
+}
+
+test "a reused name is a new item, without the old one's contents" {
+  var history = history_of(["/a", "/a/x"])
+  history.remove(day(2), "/a")
+  second = history.create(day(each(2, 3)), "/a")
+  expect history.resolve("/a", day(1)) is some(first) and first != second
+  expect history.resolve("/a/x", day(3)) is none
+}
+
+test "two items can trade names at one moment, by way of a spare name" {
+  var history = history_of(["/a", "/b"])
+  history.rename(day(2), "/a", "spare")
+  history.rename(day(2), "/b", "a")
+  history.rename(day(2), "/spare", "b")
+  expect history.resolve("/a", day(2)) == history.resolve("/b", day(1))
+  expect history.resolve("/b", day(2)) == history.resolve("/a", day(1))
+  expect history.resolve("/spare", day(2)) is none
+}
+
+test "a move of thousands of items is stored once" {
+  var history = history_of(["/a", "/b"])
+  for n in 0..3000 { _ = history.create(day(1), "/a/{n}") }
+  history.move(day(2), "/a", "/b")
+  expect history.events().size == 3003
+  expect history.resolve("/b/a/2999", day(2)) is some(item)
+    and history.resolve("/a/2999", day(1)) == item
+}
+
+test "a change that leaves an item where it is, is accepted" {
+  var history = history_of(["/a"])
+  history.rename(day(2), "/a", "a")
+  history.move(day(2), "/a", "/")
+  expect history.resolve("/a", day(2)) == history.resolve("/a", day(1))
+}
+
+const impossible: List<(Text, Action, Reason)> = [
+  ("/a", :create, :name_taken),
+  ("/c/x", :create, :no_such_parent),
+  ("/", :create, :is_root),
+  ("/a", :rename("b"), :name_taken),
+  ("/a", :rename(""), :bad_name),
+  ("/a", :rename("b/c"), :bad_name),
+  ("/c", :rename("d"), :no_such_item),
+  ("/", :rename("d"), :is_root),
+  ("/a/b", :move("/"), :name_taken),
+  ("/a", :move("/a"), :inside_itself),
+  ("/a", :move("/a/b"), :inside_itself),
+  ("/a", :move("/c"), :no_such_parent),
+  ("/", :move("/a"), :is_root),
+  ("/c", :remove, :no_such_item),
+  ("/", :remove, :is_root),
+]
+
+test "an impossible change is refused, with its reason" {
+  (path, action, reason) = each(impossible)
+  change = Change { at: day(2), path, action }
+  var history = history_of(["/a", "/a/b", "/b"])
+  before = history.events()
+  expect history.record(change) fails Refusal { change, reason }
+  expect history.events() == before
+}
+
+test "a refusal says what was refused, and why" {
+  var history = History.new()
+  var message = ""
+  history.remove(day(1), "/a") catch refusal { message = "{refusal}" }
+  expect message
+    == "can't remove /a at 1970-01-02T00:00:00.000Z: the item doesn't exist at that time"
+}
