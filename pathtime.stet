@@ -9,6 +9,8 @@ pub module
 
 import ./events
 import ./path_text
+import ./period
+import ./spans
 import ./tree { Tree }
 
 pub type Place = tree.Place
@@ -16,6 +18,7 @@ pub type Place = tree.Place
 // Stands for one item for good, whatever happens to its path. Use it only with the history that it
 // came from.
 pub type Id = tree.Id
+pub type Period = period.Period
 pub type Event = events.Event
 pub type Effect = events.Effect
 pub type Reason = events.Reason
@@ -43,6 +46,9 @@ Refusal is Shown {
     "can't {verb} {@change.path} at {@change.at}: {@reason.message}"
   }
 }
+
+// A path that an item had, and when.
+pub data Span { path: Text, period: Period }
 
 pub type History { tree: Tree, log: List<Event>, created_count: Size }
 
@@ -91,6 +97,24 @@ pub fn History.resolve(self, path: Str, at: Moment) -> Id? {
   }
 
   @tree.resolve(path_text.parse(path), at)
+}
+
+// Returns the path that an item had at that moment, or none if it didn't exist then.
+pub fn History.path_at(self, item: Id, at: Moment) -> Text? {
+  path_text.format(try @tree.locate(item, at).names)
+}
+
+// Returns every path that an item has had, oldest first. Each span starts where the last one ends,
+// and has a different path from it.
+pub fn History.paths(self, item: Id) -> List<Span> {
+  spans.of(@tree, item)
+    .map(span => Span { path: path_text.format(span.names), period: span.period })
+}
+
+// Returns the time from an item's creation to its removal, or none if it never existed.
+pub fn History.lifetime(self, item: Id) -> Period? {
+  found = spans.of(@tree, item)
+  Period { from: (try found.first()).period.from, until: (try found.last()).period.until }
 }
 
 // Looks up the items that a change's paths name.

@@ -3,6 +3,7 @@
 // An item only knows its own parent and name. A path is worked out when it's asked for, so moving
 // an item touches none of its descendants.
 
+import ./period { is_before, sooner }
 import ./timeline { Timeline }
 
 pub type Id = distinct Int
@@ -61,6 +62,49 @@ pub fn Tree.resolve(self, names: [Text], at: Moment) -> Id? {
   found
 }
 
+// An item's path, which is none if it doesn't exist. It stays the same until `until` at least.
+pub data Sighting { names: List<Text>?, until: Moment? }
+
+// Returns the path that an item had, by climbing to the root.
+pub fn Tree.locate(self, item: Id, at: Moment) -> Sighting {
+  claim is_before(at, result.until)
+  claim every later: Moment, names: List<Text> {
+    if at <= later and is_before(later, result.until) {
+      @has_path(item, names, later) == (result.names == names)
+    }
+  }
+
+  var current = item, upward = List<Text>(), until: Moment? = none
+  while current != root {
+    invariant is_before(at, until)
+    invariant every later: Moment, names: List<Text> {
+      if at <= later and is_before(later, until) {
+        @has_path(item, names, later) == @has_path_through(current, upward, names, later)
+      }
+    }
+
+    until = sooner(until, @next_move(current, at))
+    place = @place(current, at) else return Sighting { names: none, until }
+    upward.push(place.name)
+    current = place.parent
+  }
+
+  Sighting { names: upward.reversed(), until }
+}
+
+// Whether `names` is a path of `ancestor`, followed by `upward` in reverse.
+spec fn Tree.has_path_through(
+  self,
+  ancestor: Id,
+  upward: [Text],
+  names: [Text],
+  at: Moment,
+) -> Bool {
+  upward.size <= names.size
+    and (every i, name in upward { names[names.size - 1 - i] == name })
+    and @has_path(ancestor, names[..names.size - upward.size], at)
+}
+
 // Whether `ancestor` is the item itself or is above it. An item exists while it's within the root.
 pub fn Tree.is_within(self, item: Id, ancestor: Id, at: Moment) -> Bool {
   var current = item
@@ -85,7 +129,14 @@ pub fn Tree.put(edit self, item: Id, from: Moment, target: Place?) {
 }
 
 // Returns the first moment after `at` when the item's own place changes.
-fn Tree.next_move(self, item: Id, at: Moment) -> Moment? { (try @places.get(item)).next_change(at) }
+fn Tree.next_move(self, item: Id, at: Moment) -> Moment? {
+  claim is_before(at, result)
+  claim every later: Moment {
+    if at <= later and is_before(later, result) { @place(item, later) == @place(item, at) }
+  }
+
+  (try @places.get(item)).next_change(at)
+}
 
 fn Tree.stays_vacant(self, place: Place, from: Moment) -> Bool {
   claim if result {
