@@ -50,6 +50,13 @@ Refusal is Shown {
 // A path that an item had, and when.
 pub data Span { path: Text, period: Period }
 
+// What has become of an item.
+pub type Whereabouts = lives_at(Text) | removed(Removal) | not_yet_created
+
+pub data Removal { at: Moment, last_path: Text }
+
+pub data Followed { item: Id, whereabouts: Whereabouts }
+
 pub type History { tree: Tree, log: List<Event>, created_count: Size }
 
 pub fn History.new() -> History { History { tree: Tree.new(), log: [], created_count: 0 } }
@@ -104,6 +111,31 @@ pub fn History.path_at(self, item: Id, at: Moment) -> Text? {
   path_text.format(try @tree.locate(item, at).names)
 }
 
+// Finds the item that a path named at `cited`, and says where it is at `now`, which may be earlier.
+// Returns none if the path named nothing.
+pub fn History.follow(self, path: Str, cited: Moment, now: Moment) -> Followed? {
+  // It never jumps to another item that has taken the path since.
+  claim result?.item == @resolve(path, cited)
+  claim if result is some(found) {
+    if found.whereabouts is :lives_at(current) {
+      @path_at(found.item, now) == current
+    } else {
+      @path_at(found.item, now) is none
+    }
+  }
+
+  item = try @resolve(path, cited)
+  whereabouts: Whereabouts = if @path_at(item, now) is some(current) {
+    :lives_at(current)
+  } else if now < cited {
+    :not_yet_created
+  } else {
+    :removed(@removal(item) else panic("an item that has lost its path was removed"))
+  }
+
+  Followed { item, whereabouts }
+}
+
 // Returns every path that an item has had, oldest first. Each span starts where the last one ends,
 // and has a different path from it.
 pub fn History.paths(self, item: Id) -> List<Span> {
@@ -115,6 +147,12 @@ pub fn History.paths(self, item: Id) -> List<Span> {
 pub fn History.lifetime(self, item: Id) -> Period? {
   found = spans.of(@tree, item)
   Period { from: (try found.first()).period.from, until: (try found.last()).period.until }
+}
+
+fn History.removal(self, item: Id) -> Removal? {
+  found = spans.of(@tree, item)
+  last = try found.last()
+  Removal { at: try last.period.until, last_path: path_text.format(last.names) }
 }
 
 // Looks up the items that a change's paths name.
