@@ -7,6 +7,7 @@
 
 pub module
 
+import ./descendants
 import ./events
 import ./path_text
 import ./period
@@ -19,6 +20,7 @@ pub type Place = tree.Place
 // came from.
 pub type Id = tree.Id
 pub type Period = period.Period
+pub type Descendant = descendants.Descendant
 pub type Event = events.Event
 pub type Effect = events.Effect
 pub type Reason = events.Reason
@@ -147,6 +149,13 @@ pub fn History.paths(self, item: Id) -> List<Span> {
 pub fn History.lifetime(self, item: Id) -> Period? {
   found = spans.of(@tree, item)
   Period { from: (try found.first()).period.from, until: (try found.last()).period.until }
+}
+
+// Returns everything that was under `ancestor`, at any depth, at some moment of the period. It
+// follows the ancestor through its own renames and moves. Items are in the order of their ids.
+pub fn History.under(self, ancestor: Id, period: Period) -> List<Descendant> {
+  while_alive = (@lifetime(ancestor) else return []).overlap(period) else return []
+  descendants.of(@tree, ancestor, while_alive)
 }
 
 fn History.removal(self, item: Id) -> Removal? {

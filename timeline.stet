@@ -1,6 +1,6 @@
 // Values that change over time.
 
-import ./period { is_before }
+import ./period { Period, is_before, sooner }
 
 // From `at` until the next entry, the value is `value`.
 data Entry<V> { at: Moment, value: V? }
@@ -31,6 +31,18 @@ pub fn Timeline.next_change(self, at: Moment) -> Moment? {
   }
 
   @entries.get(@count_through(at))?.at
+}
+
+// Calls `visit` with each value from that period, oldest first, and the part of the period that it
+// lasted for.
+pub fn Timeline.each_during(self, period: Period, visit: fn(V, Period)) {
+  var next: Moment? = period.from
+  while next is some(from) and period.has(from) {
+    next = @next_change(from)
+    if @get(from) is some(value) {
+      visit(value, Period { from, until: sooner(next, period.until) })
+    }
+  }
 }
 
 // Makes `value` the value from `from` onward.

@@ -3,7 +3,7 @@
 // An item only knows its own parent and name. A path is worked out when it's asked for, so moving
 // an item touches none of its descendants.
 
-import ./period { is_before, sooner }
+import ./period { Period, is_before, sooner }
 import ./timeline { Timeline }
 
 pub type Id = distinct Int
@@ -35,6 +35,12 @@ pub fn Tree.place(self, item: Id, at: Moment) -> read Place? { place_in(@places,
 
 pub fn Tree.child(self, parent: Id, name: Str, at: Moment) -> Id? {
   child_in(@children, parent, name, at)
+}
+
+// Calls `visit` for each time that an item held a name directly in `parent` during the period.
+pub fn Tree.each_child(self, parent: Id, period: Period, visit: fn(Id, Period)) {
+  names = @children.get(parent) else return
+  for _, holders in names { holders.each_during(period, visit) }
 }
 
 // Whether these names, from the root down, lead to `item` at that moment. This is what "a path

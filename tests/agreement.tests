@@ -1,9 +1,9 @@
 // Random histories, with few names and few days so that they collide, compared with the model.
 
-import pathtime { Action, Change, History, Id, Removal, Span, Whereabouts }
+import pathtime { Action, Change, Descendant, History, Id, Period, Removal, Span, Whereabouts }
 import random { Rng }
 import ./helpers { day, days }
-import ./model { Model, Request, owner }
+import ./model { Model, Request, is_below, owner }
 
 // Changes are dated from day 1 to this day.
 const last_day = 8
@@ -61,6 +61,30 @@ fn expected_whereabouts(worlds: [Map<Id, Text>], item: Id, now: Int) -> Whereabo
   :not_yet_created
 }
 
+fn expected_under(
+  worlds: [Map<Id, Text>],
+  ancestor: Id,
+  from: Int,
+  until: Int?,
+) -> List<Descendant> {
+  var found = Map<Id, List<Period>>()
+  for n in from..(until else worlds.size) {
+    top = worlds[n].get(ancestor) else continue
+    today = days(n, if n + 1 == worlds.size and until is none { none } else { n + 1 })
+    for item, path in worlds[n] {
+      if not is_below(path, top) { continue }
+      edit periods = found.get_or_insert(item, [])
+      if edit periods.last() is some(last) and last.until == today.from {
+        last.until = today.until
+      } else {
+        periods.push(today)
+      }
+    }
+  }
+
+  found.map((item, periods) => Descendant { item, periods }).sorted_by(one => one.item)
+}
+
 fn expect_agreement(history: History, model: Model) {
   worlds = List.filled_by(last_day + 1, n => model.paths_on(n))
   expect history.events().size == model.change_count()
@@ -69,6 +93,16 @@ fn expect_agreement(history: History, model: Model) {
     item = Id(number)
     expect history.paths(item) == expected_spans(worlds, item)
     for n, world in worlds { expect history.path_at(item, day(n)) == world.get(item) }
+  }
+
+  for number in 0..=model.item_count + 1 {
+    ancestor = Id(number)
+    for from in 0..=last_day {
+      for until in [some(from + 1), min(from + 4, worlds.size), none] {
+        expect history.under(ancestor, days(from, until))
+          == expected_under(worlds, ancestor, from, until)
+      }
+    }
   }
 
   for path in Set.of(worlds.flat_map(world => world.values())) {
