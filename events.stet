@@ -15,12 +15,14 @@ pub table Reason | message: Str {
   bad_name       | "a name can't be empty or contain a slash"
   inside_itself  | "an item can't be moved inside itself"
   is_root        | "the root can't be changed"
-  out_of_order   | "a later change has been recorded"
 }
 
+// An event that has been applied, and the place that its item had just before.
+pub data Step { event: Event, before: Place? }
+
 // Applies an event to a tree that has no later ones.
-pub fn apply(edit tree: Tree, event: Event) fails Reason {
-  claim if fails { identical(tree, old tree) }
+pub fn apply(edit tree: Tree, event: Event) -> Step fails Reason {
+  claim if succeeds { result.event == event } else { identical(tree, old tree) }
 
   // It changes the place of one item, and only from its own date.
   claim every item: Id, at: Moment {
@@ -30,9 +32,17 @@ pub fn apply(edit tree: Tree, event: Event) fails Reason {
   if event.item == root { fail :is_root }
   target = place_after(tree, event)
   if target is some(place) { check_place(tree, event.item, place, event.at) }
+  step = Step { event, before: tree.place(event.item, event.at) }
 
   // allow(slow-guard): the loops in its checks are binary searches.
   tree.put(event.item, event.at, target)
+  step
+}
+
+// Takes back the last step that was applied.
+pub fn undo(edit tree: Tree, step: Step) {
+  // allow(slow-guard): the loops in its checks are binary searches.
+  tree.put(step.event.item, step.event.at, step.before)
 }
 
 fn place_after(tree: Tree, event: Event) -> Place? fails Reason {

@@ -8,7 +8,7 @@
 pub module
 
 import ./descendants
-import ./events
+import ./events { Step }
 import ./path_text
 import ./period
 import ./spans
@@ -34,19 +34,30 @@ pub data Change { at: Moment, path: Text, action: Action }
 // `rename` holds the new name, and `move` holds the path of the new parent.
 pub type Action = create | rename(Text) | move(Text) | remove
 
-pub data Refusal { change: Change, reason: Reason }
+// What couldn't be done, and why. The history is left as it was.
+pub data Refusal { subject: Subject, reason: Reason }
+
+// `event` is one that's already recorded, and that a backdated change would make impossible.
+pub type Subject = change(Change) | event(Event)
 
 Refusal is Shown {
   fn text(self) -> Text {
-    verb = match @change.action {
-      :create => "create"
-      :rename(_) => "rename"
-      :move(_) => "move"
-      :remove => "remove"
+    match @subject {
+      :change(change) => {
+        "can't {verb(change.action)} {change.path} at {change.at}: {@reason.message}"
+      }
+      :event(event) => {
+        "the event recorded for item {Int(event.item)} at {event.at} can't stand: {@reason.message}"
+      }
     }
-
-    "can't {verb} {@change.path} at {@change.at}: {@reason.message}"
   }
+}
+
+table verb(action: Action) -> Str {
+  :create    => "create"
+  :rename(_) => "rename"
+  :move(_)   => "move"
+  :remove    => "remove"
 }
 
 // A path that an item had, and when.
@@ -59,7 +70,10 @@ pub data Removal { at: Moment, last_path: Text }
 
 pub data Followed { item: Id, whereabouts: Whereabouts }
 
-pub type History { tree: Tree, log: List<Event>, created_count: Size }
+// `log` is in date order, and `tree` is the outcome of its steps.
+pub type History { tree: Tree, log: List<Step>, created_count: Size }
+
+History is Equal
 
 pub fn History.new() -> History { History { tree: Tree.new(), log: [], created_count: 0 } }
 
@@ -83,21 +97,29 @@ pub fn History.remove(edit self, at: Moment, path: Str) fails Refusal {
   _ = @record(Change { at, path, action: :remove })
 }
 
-// Records a change, and returns the item that it was made to.
-pub fn History.record(edit self, change: Change) -> Id fails Refusal {
-  if @log.last() is some(last) and last.at > change.at {
-    fail Refusal { change, reason: :out_of_order }
-  }
+// Records a change, and returns the item that it was made to. If it's backdated, every later change
+// is checked again, so use `record_all` for many that are out of order.
+pub fn History.record(edit self, change: Change) -> Id fails Refusal { @record_all([change])[0] }
 
-  event = @event_for(change) catch reason { fail Refusal { change, reason } }
-  events.apply(edit @tree, event) catch reason { fail Refusal { change, reason } }
-  if event.effect is :created(_) { @created_count += 1 }
-  @log.push(event)
-  event.item
+// Records all of these changes or none of them, and returns the item that each was made to. They
+// may be in any order, and those with the same moment apply in the order given.
+pub fn History.record_all(edit self, changes: [Change]) -> List<Id> fails Refusal {
+  start = changes.min_by(change => change.at)?.at else return []
+  later = @rewind_to(@log.partition_point(step => step.event.at <= start))
+  (kept, created_count) = (@log.size, @created_count)
+  @merge(changes, later) catch refusal {
+    _ = @rewind_to(kept)
+    @created_count = created_count
+    for event in later {
+      @reapply(event) catch _ { panic("these events applied before") }
+    }
+
+    fail refusal
+  }
 }
 
 // Returns what has been recorded, in date order, with one event for each change.
-pub fn History.events(self) -> List<Event> { copy @log }
+pub fn History.events(self) -> List<Event> { @log.map(step => step.event) }
 
 // Returns the item that a path named at that moment.
 pub fn History.resolve(self, path: Str, at: Moment) -> Id? {
@@ -162,6 +184,48 @@ fn History.removal(self, item: Id) -> Removal? {
   found = spans.of(@tree, item)
   last = try found.last()
   Removal { at: try last.period.until, last_path: path_text.format(last.names) }
+}
+
+// Undoes all but the first `count` steps, and returns their events in date order.
+fn History.rewind_to(edit self, count: Size) -> List<Event> {
+  undone = @log.split_off(count)
+  for step in reverse undone { events.undo(edit @tree, step) }
+  undone.map(step => step.event)
+}
+
+// Applies new changes and the events that were undone for them, in date order. An old event comes
+// before a new change with the same moment.
+fn History.merge(edit self, changes: [Change], later: [Event]) -> List<Id> fails Refusal {
+  var items = List.filled(changes.size, root), redone = 0
+  for position in List.filled_by(changes.size, i => i).sorted_by(i => changes[i].at) {
+    change = changes[position]
+    while redone < later.size and later[redone].at <= change.at {
+      @reapply(later[redone])
+      redone += 1
+    }
+
+    items[position] = @append(change) catch reason {
+      fail Refusal { subject: :change(change), reason }
+    }
+  }
+
+  for event in later[redone..] { @reapply(event) }
+  items
+}
+
+fn History.append(edit self, change: Change) -> Id fails Reason {
+  event = @event_for(change)
+  @log.push(events.apply(edit @tree, event))
+  if event.effect is :created(_) { @created_count += 1 }
+  event.item
+}
+
+fn History.reapply(edit self, event: Event) fails Refusal {
+  step = events.apply(edit @tree, event) catch reason {
+    fail Refusal { subject: :event(event), reason }
+  }
+
+  @log.push(step)
 }
 
 // Looks up the items that a change's paths name.

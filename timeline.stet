@@ -12,6 +12,8 @@ pub type Timeline<V: Equal + Copy + Owned> { pub readonly entries: List<Entry<V>
     every i in 0..j { @entries[i].at < @entries[j].at }
   }
 
+Timeline is Equal
+
 pub fn Timeline.new() -> Timeline<V> {
   claim every at: Moment { result.get(at) is none }
 

@@ -28,6 +28,8 @@ pub type Tree { places: Map<Id, Timeline<Place>>, children: Map<Id, Map<Text, Ti
     }
   }
 
+Tree is Equal
+
 pub fn Tree.new() -> Tree { Tree { places: Map(), children: Map() } }
 
 // An item inside a removed one still has a place, though it has no path.

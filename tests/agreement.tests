@@ -29,9 +29,11 @@ fn change_for(request: Request) -> Change {
   Change { at: day(request.day), path: request.path, action: request.action }
 }
 
-fn record_in_both(edit history: History, edit model: Model, request: Request) {
-  item: Id? = history.record(change_for(request)) catch _ { none }
-  expect item == model.record(request)
+fn record_in_both(edit history: History, edit model: Model, requests: [Request]) {
+  before = history
+  items: List<Id>? = history.record_all(requests.map(change_for)) catch _ { none }
+  expect items == model.record_all(requests)
+  expect items is not none or history == before
 }
 
 fn shown(path: Str) -> Text {
@@ -120,8 +122,21 @@ test "changes in date order agree with the model" (seed: u32) {
   var rng = random.new(seed), history = History.new(), model = Model.new()
   for n in 1..=last_day {
     for _ in 0..rng.below(12) {
-      record_in_both(edit history, edit model, random_request(edit rng, model, n))
+      record_in_both(edit history, edit model, [random_request(edit rng, model, n)])
     }
+  }
+
+  expect_agreement(history, model)
+}
+
+test "backdated changes and batches agree with the model" (seed: u32) {
+  var rng = random.new(seed), history = History.new(), model = Model.new()
+  for _ in 0..100 {
+    requests = List.filled_by(rng.between(1, 3), _ => {
+      random_request(edit rng, model, rng.between(1, last_day))
+    })
+
+    record_in_both(edit history, edit model, requests)
   }
 
   expect_agreement(history, model)

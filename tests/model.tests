@@ -20,14 +20,22 @@ pub fn Model.paths_on(self, day: Int) -> Map<Id, Text> {
   replay(@facts.filter(fact => fact.day <= day)) else panic("the facts were checked")
 }
 
-// Returns the item that was changed, or none if the request is refused.
-pub fn Model.record(edit self, request: Request) -> Id? {
-  fact = try @fact_for(request, @paths_on(request.day))
-  facts = @facts + [fact]
-  _ = try replay(facts)
-  @facts = facts
-  if fact.deed is :create(_, _) { @item_count += 1 }
-  fact.item
+// Returns the item that each request changed, or none if they're refused.
+pub fn Model.record_all(edit self, requests: [Request]) -> List<Id>? {
+  var trial = copy self, items = List.filled(requests.size, Id(0))
+  for day in Set.of(requests.map(request => request.day).sorted()) {
+    for position, request in requests {
+      if request.day != day { continue }
+      fact = try trial.fact_for(request, try replay(trial.facts.filter(fact => fact.day <= day)))
+      trial.facts.push(fact)
+      if fact.deed is :create(_, _) { trial.item_count += 1 }
+      items[position] = fact.item
+    }
+  }
+
+  _ = try replay(trial.facts)
+  self = trial
+  items
 }
 
 fn Model.fact_for(self, request: Request, paths: Map<Id, Text>) -> Fact? {

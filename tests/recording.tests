@@ -77,9 +77,9 @@ test "an impossible change is refused, with its reason" {
   (path, action, reason) = each(impossible)
   change = Change { at: day(2), path, action }
   var history = history_of(["/a", "/a/b", "/b"])
-  before = history.events()
-  expect history.record(change) fails Refusal { change, reason }
-  expect history.events() == before
+  before = history
+  expect history.record(change) fails Refusal { subject: :change(change), reason }
+  expect history == before
 }
 
 test "a refusal says what was refused, and why" {
