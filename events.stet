@@ -1,10 +1,14 @@
 // What can happen to an item, and when that's allowed.
 
+import bytes { Bytes }
+import json { Json }
 import ./path_text
 import ./tree { Id, Place, Tree, root }
 
 // A change as it's stored. It refers to items by id, so its meaning doesn't depend on their paths.
 pub data Event { at: Moment, item: Id, effect: Effect }
+
+pub Event is Json, Bytes { is_saved = true }
 
 pub type Effect = created(Place) | renamed(Text) | moved(Id) | removed
 
@@ -15,6 +19,7 @@ pub table Reason | message: Str {
   bad_name       | "a name can't be empty or contain a slash"
   inside_itself  | "an item can't be moved inside itself"
   is_root        | "the root can't be changed"
+  bad_id         | "the ids of created items have to run from 1, with none skipped or repeated"
 }
 
 // An event that has been applied, and the place that its item had just before.

@@ -7,6 +7,8 @@
 
 pub module
 
+import bytes { Bytes }
+import json { Json }
 import ./descendants
 import ./events { Step }
 import ./path_text
@@ -37,7 +39,8 @@ pub type Action = create | rename(Text) | move(Text) | remove
 // What couldn't be done, and why. The history is left as it was.
 pub data Refusal { subject: Subject, reason: Reason }
 
-// `event` is one that's already recorded, and that a backdated change would make impossible.
+// `event` is one that was recorded before. Either a backdated change would make it impossible, or
+// it was given to `from_events`.
 pub type Subject = change(Change) | event(Event)
 
 Refusal is Shown {
@@ -75,7 +78,40 @@ pub type History { tree: Tree, log: List<Step>, created_count: Size }
 
 History is Equal
 
+// A history is saved as its events, and each is checked again when it's read.
+pub History is Json, Bytes { is_saved = true }
+
+pub History is StandIn {
+  fn stand_in(self) -> List<Event> { @events() }
+
+  rejection = "must be events that could have happened"
+
+  fn from_stand_in(take saved: List<Event>) -> History? {
+    History.from_events(saved) catch _ { none }
+  }
+}
+
 pub fn History.new() -> History { History { tree: Tree.new(), log: [], created_count: 0 } }
+
+// Rebuilds a history from what `events` returned, with the same ids.
+pub fn History.from_events(saved: [Event]) -> History fails Refusal {
+  created_count = saved.count(event => event.effect is :created(_))
+  var history = History { ..History.new(), created_count }, created = Set<Id>()
+  for event in saved.sorted_by(event => event.at) {
+    if event.effect is :created(_) {
+      // An id that was used twice, now or by a later `create`, would join two items' histories.
+      if created.has(event.item) or not 1 <= Int(event.item) <= created_count {
+        fail Refusal { subject: :event(event), reason: :bad_id }
+      }
+
+      created.add(event.item)
+    }
+
+    history.reapply(event)
+  }
+
+  history
+}
 
 // Creates an item, whose parent has to exist. It's a new item even if its path has been used
 // before.

@@ -90,6 +90,7 @@ fn expected_under(
 fn expect_agreement(history: History, model: Model) {
   worlds = List.filled_by(last_day + 1, n => model.paths_on(n))
   expect history.events().size == model.change_count()
+  expect History.from_events(history.events()) == history
 
   for number in 1..=model.item_count + 1 {
     item = Id(number)
