@@ -1,0 +1,89 @@
+// Times each call on a large history, and checks its answer.
+//
+// The files are spread over 100 folders inside one project. The project then moves 1,000 times,
+// back and forth between two shelves of an archive.
+
+import json
+import pathtime { Change, History, Period, root }
+
+const file_count = 100_000
+const folder_count = 100
+const move_count = 1000
+const depth = 2000
+
+fn day(n: Int) -> Moment { Moment.epoch() + 24h * n }
+
+fn project_path(moves: Int) -> Text { "/archive/shelf{moves % 2}/project" }
+
+fn file_path(moves: Int, file: Int) -> Text {
+  "{project_path(moves)}/folder{file % folder_count}/file{file}"
+}
+
+// Everything is created on day 0, and there's one move on each day after that.
+fn changes() -> List<Change> {
+  paths: List<Text> = ["/archive", "/archive/shelf0", "/archive/shelf1", project_path(0)]
+    + List.filled_by(folder_count, n => "{project_path(0)}/folder{n}")
+    + List.filled_by(file_count, n => file_path(0, n))
+
+  moves = List.filled_by(move_count, n => {
+    Change { at: day(n + 1), path: project_path(n), action: :move("/archive/shelf{(n + 1) % 2}") }
+  })
+
+  moves.reversed() + paths.map(path => Change { at: day(0), path, action: :create })
+}
+
+data WrongAnswer { job: Text }
+
+fn timed<E>(job: Str, is_right: fn() -> Bool fails E) {
+  start = Clock.monotonic()
+  if not is_right() { fail WrongAnswer { job } }
+  Console.print("{job}: {(Clock.monotonic() - start).ms()} ms")
+}
+
+fn main() {
+  batch = changes()
+  var history = History.new()
+  timed("record a batch that's out of order", () => history.record_all(batch).size == batch.size)
+  timed("list the events", () => history.events().size == batch.size)
+  timed("follow every file", () => {
+    List.filled_by(file_count, n => n).all(n => {
+      history.follow(file_path(0, n), day(0), day(1))?.whereabouts == :lives_at(file_path(1, n))
+    })
+  })
+
+  archive = history.resolve("/archive", day(0)) else panic("it was created")
+  shelf = history.resolve("/archive/shelf1", day(0)) else panic("it was created")
+  file = history.resolve(file_path(0, 0), day(0)) else panic("it was created")
+  in_project = 1 + folder_count + file_count
+  timed("list a file's paths", () => history.paths(file).size == move_count + 1)
+  timed("search the archive over all time", () => {
+    history.under(archive, Period.always()).count(one => one.periods.size == 1) == in_project + 2
+  })
+
+  timed("search a shelf over four days", () => {
+    history.under(shelf, Period { from: day(0), until: day(4) }).count(one => one.periods.size == 2)
+      == in_project
+  })
+
+  timed("save and read back as JSON", () => json.decode<History>(json.encode(history)) == history)
+  timed("backdate a change before all the others", () => history.create(day(-1), "/first") != root)
+  timed("rename every file, one call each", () => {
+    for n in 0..file_count {
+      history.rename(day(move_count + 1) + 1s * n, file_path(move_count, n), "renamed{n}")
+    }
+
+    history.events().size == batch.size + 1 + file_count
+  })
+
+  timed("nest items 2,000 deep, and rename the top one", () => {
+    var deep = History.new(), path = ""
+    for _ in 0..depth {
+      path.add("/d")
+      _ = deep.create(day(0), path)
+    }
+
+    deep.rename(day(1), "/d", "top")
+    deep.follow(path, day(0), day(1))?.whereabouts == :lives_at("/top{path[2..]}")
+      and deep.under(root, Period.always()).size == depth
+  })
+}
