@@ -140,6 +140,9 @@ pub fn History.record(edit self, change: Change) -> Id fails Refusal { @record_a
 // Records all of these changes or none of them, and returns the item that each was made to. They
 // may be in any order, and those with the same moment apply in the order given.
 pub fn History.record_all(edit self, changes: [Change]) -> List<Id> fails Refusal {
+  // Each change is stored once, however many items it affects.
+  claim @log.size == old @log.size + if succeeds { changes.size } else { 0 }
+
   start = changes.min_by(change => change.at)?.at else return []
   later = @rewind_to(@log.partition_point(step => step.event.at <= start))
   (kept, created_count) = (@log.size, @created_count)
@@ -168,6 +171,11 @@ pub fn History.resolve(self, path: Str, at: Moment) -> Id? {
 
 // Returns the path that an item had at that moment, or none if it didn't exist then.
 pub fn History.path_at(self, item: Id, at: Moment) -> Text? {
+  claim (result is none) == every names: List<Text> { not @tree.has_path(item, names, at) }
+  claim every names: List<Text> {
+    if @tree.has_path(item, names, at) { result == path_text.format(names) }
+  }
+
   path_text.format(try @tree.locate(item, at).names)
 }
 
@@ -199,6 +207,26 @@ pub fn History.follow(self, path: Str, cited: Moment, now: Moment) -> Followed? 
 // Returns every path that an item has had, oldest first. Each span starts where the last one ends,
 // and has a different path from it.
 pub fn History.paths(self, item: Id) -> List<Span> {
+  claim every i in 1..result.size { result[i - 1].period.until == result[i].period.from }
+
+  // No moment is in two spans.
+  claim every j in 0..result.size {
+    every i in 0..j {
+      every at: Moment { not (result[i].period.has(at) and result[j].period.has(at)) }
+    }
+  }
+
+  // A span's path is right at every moment of the span, and no path is left out.
+  claim every span in result {
+    every at: Moment {
+      if span.period.has(at) { @path_at(item, at) == span.path }
+    }
+  }
+
+  claim every at: Moment {
+    if @path_at(item, at) is not none { result.any(span => span.period.has(at)) }
+  }
+
   spans.of(@tree, item)
     .map(span => Span { path: path_text.format(span.names), period: span.period })
 }
@@ -224,6 +252,8 @@ fn History.removal(self, item: Id) -> Removal? {
 
 // Undoes all but the first `count` steps, and returns their events in date order.
 fn History.rewind_to(edit self, count: Size) -> List<Event> {
+  claim @log == (old @log)[..count] and result.size == old @log.size - count
+
   undone = @log.split_off(count)
   for step in reverse undone { events.undo(edit @tree, step) }
   undone.map(step => step.event)
@@ -232,10 +262,19 @@ fn History.rewind_to(edit self, count: Size) -> List<Event> {
 // Applies new changes and the events that were undone for them, in date order. An old event comes
 // before a new change with the same moment.
 fn History.merge(edit self, changes: [Change], later: [Event]) -> List<Id> fails Refusal {
+  claim if succeeds { @log.size == old @log.size + changes.size + later.size }
+
   var items = List.filled(changes.size, root), redone = 0
-  for position in List.filled_by(changes.size, i => i).sorted_by(i => changes[i].at) {
+  order = List.filled_by(changes.size, i => i).sorted_by(i => changes[i].at)
+  for done, position in order {
+    // Stating the count keeps its proof quick.
+    invariant @log.size == old @log.size + done + redone
+
     change = changes[position]
     while redone < later.size and later[redone].at <= change.at {
+      // Stating the count keeps its proof quick.
+      invariant @log.size == old @log.size + done + redone
+
       @reapply(later[redone])
       redone += 1
     }
