@@ -46,6 +46,8 @@ pub fn apply(edit tree: Tree, event: Event) -> Step fails Reason {
 
 // Takes back the last step that was applied.
 pub fn undo(edit tree: Tree, step: Step) {
+  claim every at: Moment { at >= step.event.at or tree.agrees_with(old tree, at) }
+
   // allow(slow-guard): the loops in its checks are binary searches.
   tree.put(step.event.item, step.event.at, step.before)
 }

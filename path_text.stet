@@ -5,12 +5,46 @@ pub fn is_name(text: Str) -> Bool { not text.is_empty() and not text.has('/') }
 
 // Returns a path's names, from the root down. Spare slashes don't matter.
 pub fn parse(path: Str) -> List<Text> {
+  claim result.map(name => name.bytes) == not_empty(path.bytes.parts('/'))
+
   var names = List<Text>()
   for name in path.split('/') {
+    invariant names.map(found => found.bytes) + not_empty(_rest.remaining())
+      == not_empty(path.bytes.parts('/'))
+
     if not name.is_empty() { names.push(name) }
   }
 
   names
 }
 
-pub fn format(names: [Text]) -> Text { "/" + names.join("/") }
+pub fn format(names: [Text]) -> Text {
+  claim result.bytes == ['/'] + names.map(name => name.bytes).join("/")
+
+  "/" + names.join("/")
+}
+
+spec fn not_empty(parts: [[u8]]) -> [[u8]] { parts.filter(part => part.size > 0) }
+
+pub proof fn reads_back(names: [Text]) {
+  require names.all(name => is_name(name))
+  claim parse(format(names)) == names
+
+  spec parts = names.map(name => name.bytes)
+  join_splits(parts)
+  parts_join([], '/', parts.join("/"))
+  prove not_empty((['/'] + parts.join("/")).parts('/')) == parts
+}
+
+proof fn join_splits(parts: [[u8]]) {
+  require every part in parts { part.size > 0 and not part.has('/') }
+  claim not_empty(parts.join("/").parts('/')) == parts
+  decreases parts.size
+
+  if parts.size > 1 {
+    join_splits(parts[..parts.size - 1])
+    parts_join(parts[..parts.size - 1].join("/"), '/', parts[parts.size - 1])
+  } else {
+    parts_one(parts.join("/"), '/')
+  }
+}

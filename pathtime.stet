@@ -143,8 +143,15 @@ pub fn History.record_all(edit self, changes: [Change]) -> List<Id> fails Refusa
   // Each change is stored once, however many items it affects.
   claim @log.size == old @log.size + if succeeds { changes.size } else { 0 }
 
+  // Every path from before the changes means what it did.
+  claim every item: Id, names: List<Text>, at: Moment {
+    if succeeds and changes.all(change => at < change.at) {
+      @tree.has_path(item, names, at) == (old @tree).has_path(item, names, at)
+    }
+  }
+
   start = changes.min_by(change => change.at)?.at else return []
-  later = @rewind_to(@log.partition_point(step => step.event.at <= start))
+  later = @rewind_to((@log.find_last_where(step => step.event.at <= start) else -1) + 1)
   (kept, created_count) = (@log.size, @created_count)
   @merge(changes, later) catch refusal {
     _ = @rewind_to(kept)
@@ -176,7 +183,13 @@ pub fn History.path_at(self, item: Id, at: Moment) -> Text? {
     if @tree.has_path(item, names, at) { result == path_text.format(names) }
   }
 
-  path_text.format(try @tree.locate(item, at).names)
+  // The path leads back to this item, so it's never reported for another.
+  claim if result is some(path) { @resolve(path, at) == item }
+
+  names = try @tree.locate(item, at).names
+  prove @tree.has_path(item, names, at)
+  proof path_text.reads_back(names)
+  path_text.format(names)
 }
 
 // Finds the item that a path named at `cited`, and says where it is at `now`, which may be earlier.
@@ -252,10 +265,21 @@ fn History.removal(self, item: Id) -> Removal? {
 
 // Undoes all but the first `count` steps, and returns their events in date order.
 fn History.rewind_to(edit self, count: Size) -> List<Event> {
-  claim @log == (old @log)[..count] and result.size == old @log.size - count
+  claim @log == (old @log)[..count] and result == (old @log)[count..].map(step => step.event)
+  claim every at: Moment {
+    if result.all(event => at < event.at) { @tree.agrees_with(old @tree, at) }
+  }
 
   undone = @log.split_off(count)
-  for step in reverse undone { events.undo(edit @tree, step) }
+  for step in reverse undone {
+    // Stating this keeps the proof quick.
+    invariant every at: Moment {
+      if undone.all(one => at < one.event.at) { @tree.agrees_with(old @tree, at) }
+    }
+
+    events.undo(edit @tree, step)
+  }
+
   undone.map(step => step.event)
 }
 
@@ -263,6 +287,11 @@ fn History.rewind_to(edit self, count: Size) -> List<Event> {
 // before a new change with the same moment.
 fn History.merge(edit self, changes: [Change], later: [Event]) -> List<Id> fails Refusal {
   claim if succeeds { @log.size == old @log.size + changes.size + later.size }
+  claim every at: Moment {
+    if changes.all(change => at < change.at) and later.all(event => at < event.at) {
+      @tree.agrees_with(old @tree, at)
+    }
+  }
 
   var items = List.filled(changes.size, root), redone = 0
   order = List.filled_by(changes.size, i => i).sorted_by(i => changes[i].at)

@@ -3,6 +3,7 @@
 // An item only knows its own parent and name. A path is worked out when it's asked for, so moving
 // an item touches none of its descendants.
 
+import ./path_text { is_name }
 import ./period { Period, is_before, sooner }
 import ./timeline { Timeline }
 
@@ -19,7 +20,7 @@ pub type Tree { places: Map<Id, Timeline<Place>>, children: Map<Id, Map<Text, Ti
   claim every at: Moment { place_in(@places, root, at) is none }
   claim every item: Id, at: Moment {
     if place_in(@places, item, at) is some(place) {
-      child_in(@children, place.parent, place.name, at) == item
+      is_name(place.name) and child_in(@children, place.parent, place.name, at) == item
     }
   }
   claim every parent: Id, name: Text, at: Moment {
@@ -48,11 +49,25 @@ pub fn Tree.each_child(self, parent: Id, period: Period, visit: fn(Id, Period)) 
 // Whether these names, from the root down, lead to `item` at that moment. This is what "a path
 // names an item" means in every claim, and it doesn't use the index of children.
 pub spec fn Tree.has_path(self, item: Id, names: [Text], at: Moment) -> Bool {
+  claim if result { names.all(name => is_name(name)) }
   decreases names.size
 
   name = names.last() else return item == root
   place = @place(item, at) else return false
   place.name == name and @has_path(place.parent, names[..names.size - 1], at)
+}
+
+// Whether every item had the same place in both trees at that moment.
+pub spec fn Tree.agrees_with(self, other: Tree, at: Moment) -> Bool {
+  every item: Id { @place(item, at) == other.place(item, at) }
+}
+
+pub proof fn paths_agree(a: Tree, b: Tree, item: Id, names: [Text], at: Moment) {
+  about a.agrees_with(b, at), a.has_path(item, names, at)
+
+  require a.agrees_with(b, at)
+
+  claim a.has_path(item, names, at) == b.has_path(item, names, at)
 }
 
 // Returns the item that had this path.
@@ -123,6 +138,7 @@ pub fn Tree.is_within(self, item: Id, ancestor: Id, at: Moment) -> Bool {
 // Puts an item in a place from `from` onward, or takes it out of the tree if that's none. The place
 // has to be vacant or the item's own, and neither it nor the item may have a later change.
 pub fn Tree.put(edit self, item: Id, from: Moment, target: Place?) {
+  require if target is some(place) { is_name(place.name) }
   require item != root and @next_move(item, from) is none
   require if target is some(place) { target == @place(item, from) or @stays_vacant(place, from) }
 
