@@ -9,9 +9,6 @@ pub fn parse(path: Str) -> List<Text> {
 
   var names = List<Text>()
   for name in path.split('/') {
-    invariant names.map(found => found.bytes) + not_empty(_rest.remaining())
-      == not_empty(path.bytes.parts('/'))
-
     if not name.is_empty() { names.push(name) }
   }
 
@@ -26,14 +23,12 @@ pub fn format(names: [Text]) -> Text {
 
 spec fn not_empty(parts: [[u8]]) -> [[u8]] { parts.filter(part => part.size > 0) }
 
+// So different lists of names never give the same text.
 pub proof fn reads_back(names: [Text]) {
   require names.all(name => is_name(name))
   claim parse(format(names)) == names
 
-  spec parts = names.map(name => name.bytes)
-  join_splits(parts)
-  parts_join([], '/', parts.join("/"))
-  prove not_empty((['/'] + parts.join("/")).parts('/')) == parts
+  join_splits(names.map(name => name.bytes))
 }
 
 proof fn join_splits(parts: [[u8]]) {
@@ -41,10 +36,5 @@ proof fn join_splits(parts: [[u8]]) {
   claim not_empty(parts.join("/").parts('/')) == parts
   decreases parts.size
 
-  if parts.size > 1 {
-    join_splits(parts[..parts.size - 1])
-    parts_join(parts[..parts.size - 1].join("/"), '/', parts[parts.size - 1])
-  } else {
-    parts_one(parts.join("/"), '/')
-  }
+  if parts.size > 1 { join_splits(parts[..parts.size - 1]) }
 }

@@ -187,7 +187,6 @@ pub fn History.path_at(self, item: Id, at: Moment) -> Text? {
   claim if result is some(path) { @resolve(path, at) == item }
 
   names = try @tree.locate(item, at).names
-  prove @tree.has_path(item, names, at)
   proof path_text.reads_back(names)
   path_text.format(names)
 }

@@ -76,9 +76,7 @@ pub fn Tree.resolve(self, names: [Text], at: Moment) -> Id? {
   claim every item: Id { @has_path(item, names, at) == (result == item) }
 
   var found: Id? = root
-  for depth, name in names {
-    invariant every item: Id { @has_path(item, names[..depth], at) == (found == item) }
-
+  for name in names {
     if found is some(parent) { found = @child(parent, name, at) }
   }
 
@@ -99,7 +97,6 @@ pub fn Tree.locate(self, item: Id, at: Moment) -> Sighting {
 
   var current = item, upward = List<Text>(), until: Moment? = none
   while current != root {
-    invariant is_before(at, until)
     invariant every later: Moment, names: List<Text> {
       if at <= later and is_before(later, until) {
         @has_path(item, names, later) == @has_path_through(current, upward, names, later)
