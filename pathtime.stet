@@ -16,15 +16,15 @@ import ./period
 import ./spans
 import ./tree { Tree }
 
-pub type Place = tree.Place
-
 // Stands for one item for good, whatever happens to its path. Use it only with the history that it
 // came from.
 pub type Id = tree.Id
+
 pub type Period = period.Period
 pub type Descendant = descendants.Descendant
 pub type Event = events.Event
 pub type Effect = events.Effect
+pub type Place = tree.Place
 pub type Reason = events.Reason
 
 // The item whose path is "/". It always exists.
