@@ -21,3 +21,16 @@ SPEC.md is silent on these. Each has the answer that the package gives today.
 5. A change is stored once, however many descendants it affects.
 6. A change never alters what a path meant before the change's date.
 7. A refused change leaves the history as it was.
+
+## Other rules
+- Leading, trailing and doubled slashes in a path are ignored. "." and ".." are ordinary names.
+- The root, "/", has always existed, and can't be renamed, moved or removed.
+- An item isn't under itself.
+- A rename to the same name, or a move to the same parent, is accepted and stored.
+- An item that's created and removed at the same moment has an id, but no paths and no lifetime.
+- An item that a backdated change puts in a folder is removed with that folder, if that's removed
+  later. One that a backdated change takes out of it survives.
+- Ids count up from 1 as creations are recorded, and by date within a batch. An id that the history
+  hasn't given out has no paths, and nothing is under it.
+- A recorded change can't be withdrawn. To correct a rename, a move or a removal, edit the list from
+  `events` and pass it to `from_events`.

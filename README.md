@@ -1,4 +1,100 @@
 # pathtime
 
-Records renames and moves in a hierarchy, so that any path can be resolved as of any moment and
-followed to where that item lives now. SPEC.md has the brief, and NOTES.md the rules.
+A Stet package that records the creations, renames, moves and removals in a hierarchy, such as
+folders or departments. It tells you what a path meant on a date, where that item lives now, every
+path that it has had, and what was under it during a period.
+
+Add it with `stet add DIR local/pathtime`, where DIR is this folder.
+
+```stet
+import local/pathtime { History, Period }
+import time
+
+fn on(date: Str) -> Moment { (time.Date.parse(date) else panic("not a date")).start_of_day() }
+
+fn main() {
+  var history = History.new()
+  sales = history.create(on("2019-01-01"), "/Sales")
+  emea = history.create(on("2019-01-01"), "/Sales/EMEA")
+  history.rename(on("2022-07-01"), "/Sales", "Revenue")
+
+  // A report from 2020 cites /Sales/EMEA. This prints "now at /Revenue/EMEA".
+  match history.follow("/Sales/EMEA", on("2020-06-30"), Clock.now())?.whereabouts {
+    some(:lives_at(path)) => Console.print("now at {path}")
+    some(:removed(removal)) => Console.print("removed from {removal.last_path}")
+    some(:not_yet_created) | none => Console.print("not found")
+  }
+
+  for span in history.paths(emea) { Console.print("{span.path} from {span.period.from}") }
+  Console.print("{history.under(sales, Period.always()).size} item has been under Sales")
+}
+```
+
+demo/main.stet is a longer example.
+
+## Recording
+
+| Call | What it does |
+|-|-|
+| `create(at, path)` | Creates an item under an existing parent, and returns its `Id`. |
+| `rename(at, path, new_name)` | Changes the last name in the item's path. |
+| `move(at, path, new_parent)` | Moves the item, with all that's under it, into another. |
+| `remove(at, path)` | Removes the item, and all that's under it. |
+| `record(change)` | Does any of those, given as a `Change`. |
+| `record_all(changes)` | Records a batch in any order of dates, all or nothing. |
+
+- A change takes effect at its own moment, and its paths are read as they stood just before it.
+  Changes with the same moment apply in the order they were recorded, and queries see only the
+  outcome. So two items can trade names at one moment, by way of a spare name.
+- A change may be backdated, as long as every later change is still possible.
+- An impossible change fails with a `Refusal`, which says what and why, and changes nothing.
+- Paths look like `/Sales/EMEA`. A name is any text that isn't empty and has no slash, and is
+  compared exactly. For a name such as "A/V", use `percent_encode()`.
+
+## Asking
+
+| Call | What it returns |
+|-|-|
+| `resolve(path, at)` | The item that the path named then, if any. |
+| `follow(path, cited, now)` | That item, and its path at `now`, or when and where it was removed. |
+| `path_at(item, at)` | The item's path then, if it existed. |
+| `paths(item)` | Every path that it has had, oldest first, each with its period. |
+| `lifetime(item)` | The period from its creation to its removal. |
+| `under(ancestor, period)` | Each item that was under it, at any depth, and when. Pass `root` for everything. |
+
+A `Period` includes its `from` and not its `until`, which is none if it has no end. Make one with
+`Period.between(from, until)`, which is none unless `from` comes first, or with `Period { from }`,
+`Period.instant(at)` or `Period.always()`.
+
+## Saving
+
+`json.encode(history)` and `bytes.encode(history)` write one event for each change. Reading them back
+checks every event and keeps the ids. To keep them elsewhere, use `history.events()` and
+`History.from_events(events)`.
+
+## Cost
+
+Recording the latest change, or looking up a path, takes a few lookups for each level of the path,
+however many descendants the item has. A backdated change also replays all the later ones, so give
+many that are out of order to `record_all`, which replays them once. In one run with a million files,
+recording them all, following them all and searching them all each took under two seconds.
+
+## What's proved
+
+An item "has a path" at a moment if its name and its ancestors' names at that moment spell it out.
+
+- At any moment, a path names at most one item, and `resolve` returns that item. `path_at` returns
+  the item's path if it has one, and that path resolves back to the same item.
+- `follow` stays with the item that had the path on the cited date, whoever has taken it since, and
+  gives its current path whenever it has one.
+- Each path from `paths` is right at every moment of its period, including changes to ancestors. No
+  moment when the item had a path is left out, and no moment is in two periods.
+- Each accepted change adds exactly one event, and a refused one adds none.
+- An accepted change alters no item's path at any moment before its date.
+
+That there's no gap between an item's paths is checked on every call of `paths`.
+
+The rest is only tested, mostly by comparing random histories with a plain model: that each change
+has the right effect, which changes are refused and that they leave nothing behind, that a reused
+name gets a new id, what `under` finds, what `follow` says of an item that has no path, `lifetime`,
+and saving. The proofs cover calls that return. That none panics or runs forever is only tested.
