@@ -83,9 +83,24 @@ test "an impossible change is refused, with its reason" {
 }
 
 test "a refusal says what was refused, and why" {
-  var history = History.new()
-  var message = ""
-  history.remove(day(1), "/a") catch refusal { message = "{refusal}" }
+  (action, verb, why): (Action, Str, Str) = each(
+    (:create, "create", "parent"),
+    (:rename("c"), "rename", "item"),
+    (:move("/"), "move", "item"),
+    (:remove, "remove", "item"),
+  )
+
+  var history = History.new(), message = ""
+  _ = history.record(Change { at: day(1), path: "/a/b", action }) catch refusal {
+    message = "{refusal}"
+  }
+
   expect message
-    == "can't remove /a at 1970-01-02T00:00:00.000Z: the item doesn't exist at that time"
+    == "can't {verb} /a/b at 1970-01-02T00:00:00.000Z: the {why} doesn't exist at that time"
+}
+
+test "a name with a slash can be percent-encoded" {
+  var history = history_of(["/a"])
+  history.rename(day(2), "/a", "A/V".percent_encode())
+  expect history.resolve("/A%2FV", day(2)) is not none
 }
