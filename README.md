@@ -77,7 +77,7 @@ checks every event and keeps the ids. To keep them elsewhere, use `history.event
 Recording the latest change, or looking up a path, takes a few lookups for each level of the path,
 however many descendants the item has. A backdated change also replays all the later ones, so give
 many that are out of order to `record_all`, which replays them once. In one run with a million files,
-recording them all, following them all and searching them all each took under two seconds.
+recording them all, following them all and searching them all each took about two seconds.
 
 ## What's proved
 
