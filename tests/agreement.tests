@@ -1,32 +1,32 @@
-// Random histories, with few names and few days so that they collide, compared with the model.
+// Random histories, with few names and few dates so that they collide, compared with the model.
 
 import pathtime { Action, Change, Descendant, History, Id, Period, Removal, Span, Whereabouts }
 import random { Rng }
-import ./helpers { day, days }
+import ./helpers { tick, ticks }
 import ./model { Model, Request, is_below, owner }
 
-// Changes are dated from day 1 to this day.
-const last_day = 8
+// Changes are dated from tick 1 to this one.
+const last_tick = 8
 
 fn pick(edit rng: Rng, texts: [Text]) -> Text { texts[rng.below(texts.size)] }
 
-// Mostly names items that exist on the day, so that many requests are accepted.
+// Mostly names items that exist at the tick, so that many requests are accepted.
 fn random_request(edit rng: Rng, model: Model, n: Int) -> Request {
   paths = model.paths_on(n).values() + ["/a/b"]
   path = pick(edit rng, paths)
   name = pick(edit rng, ["a", "b", "c"])
   action: Action = match rng.below(10) {
-    0..=3 => return Request { day: n, path: "{path}/{name}", action: :create }
+    0..=3 => return Request { tick: n, path: "{path}/{name}", action: :create }
     4..=5 => :rename(name)
     6..=8 => :move(pick(edit rng, paths))
     else => :remove
   }
 
-  Request { day: n, path, action }
+  Request { tick: n, path, action }
 }
 
 fn change_for(request: Request) -> Change {
-  Change { at: day(request.day), path: request.path, action: request.action }
+  Change { at: tick(request.tick), path: request.path, action: request.action }
 }
 
 fn record_in_both(edit history: History, edit model: Model, requests: [Request]) {
@@ -40,23 +40,28 @@ fn shown(path: Str) -> Text {
   if path.is_empty() { "/" } else { path }
 }
 
-// `worlds` has the model's paths for each day, from day 0.
+// `worlds` has the model's paths for each tick, from tick 0.
 fn expected_spans(worlds: [Map<Id, Text>], item: Id) -> List<Span> {
   var spans = List<Span>()
   for run in List.filled_by(worlds.size, n => n).chunks_by(n => worlds[n].get(item) else "") {
     path = worlds[run[0]].get(item) else continue
     end = run[0] + run.size
-    spans.push(Span { path, period: days(run[0], if end < worlds.size { end } else { none }) })
+    spans.push(Span { path, period: ticks(run[0], if end < worlds.size { end } else { none }) })
   }
 
   spans
+}
+
+fn expected_lifetime(worlds: [Map<Id, Text>], item: Id) -> Period? {
+  from = try worlds.find_where(world => world.has(item))
+  ticks(from, worlds[from..].find_where(world => not world.has(item)).map(length => from + length))
 }
 
 fn expected_whereabouts(worlds: [Map<Id, Text>], item: Id, now: Int) -> Whereabouts {
   if worlds[now].get(item) is some(path) { return :lives_at(shown(path)) }
   for n in reverse 0..now {
     if worlds[n].get(item) is some(last_path) {
-      return :removed(Removal { at: day(n + 1), last_path })
+      return :removed(Removal { at: tick(n + 1), last_path })
     }
   }
 
@@ -72,14 +77,14 @@ fn expected_under(
   var found = Map<Id, List<Period>>()
   for n in from..(until else worlds.size) {
     top = worlds[n].get(ancestor) else continue
-    today = days(n, if n + 1 == worlds.size and until is none { none } else { n + 1 })
+    step = ticks(n, if n + 1 == worlds.size and until is none { none } else { n + 1 })
     for item, path in worlds[n] {
       if not is_below(path, top) { continue }
       edit periods = found.get_or_insert(item, [])
-      if edit periods.last() is some(last) and last.until == today.from {
-        last.until = today.until
+      if edit periods.last() is some(last) and last.until == step.from {
+        last.until = step.until
       } else {
-        periods.push(today)
+        periods.push(step)
       }
     }
   }
@@ -88,21 +93,22 @@ fn expected_under(
 }
 
 fn expect_agreement(history: History, model: Model) {
-  worlds = List.filled_by(last_day + 1, n => model.paths_on(n))
+  worlds = List.filled_by(last_tick + 1, n => model.paths_on(n))
   expect history.events().size == model.change_count()
   expect History.from_events(history.events()) == history
 
   for number in 1..=model.item_count + 1 {
     item = Id(number)
     expect history.paths(item) == expected_spans(worlds, item)
-    for n, world in worlds { expect history.path_at(item, day(n)) == world.get(item) }
+    expect history.lifetime(item) == expected_lifetime(worlds, item)
+    for n, world in worlds { expect history.path_at(item, tick(n)) == world.get(item) }
   }
 
   for number in 0..=model.item_count + 1 {
     ancestor = Id(number)
-    for from in 0..=last_day {
+    for from in 0..=last_tick {
       for until in [some(from + 1), min(from + 4, worlds.size), none] {
-        expect history.under(ancestor, days(from, until))
+        expect history.under(ancestor, ticks(from, until))
           == expected_under(worlds, ancestor, from, until)
       }
     }
@@ -112,8 +118,8 @@ fn expect_agreement(history: History, model: Model) {
     for n, world in worlds {
       item = owner(world, path)
       now = (n + path.size) % worlds.size
-      expect history.resolve(path, day(n)) == item
-      expect history.follow(path, day(n), day(now))?.whereabouts
+      expect history.resolve(path, tick(n)) == item
+      expect history.follow(path, tick(n), tick(now))?.whereabouts
         == item.map(found => expected_whereabouts(worlds, found, now))
     }
   }
@@ -121,7 +127,7 @@ fn expect_agreement(history: History, model: Model) {
 
 test "changes in date order agree with the model" (seed: u32) {
   var rng = random.new(seed), history = History.new(), model = Model.new()
-  for n in 1..=last_day {
+  for n in 1..=last_tick {
     for _ in 0..rng.below(12) {
       record_in_both(edit history, edit model, [random_request(edit rng, model, n)])
     }
@@ -134,7 +140,7 @@ test "backdated changes and batches agree with the model" (seed: u32) {
   var rng = random.new(seed), history = History.new(), model = Model.new()
   for _ in 0..100 {
     requests = List.filled_by(rng.between(1, 3), _ => {
-      random_request(edit rng, model, rng.between(1, last_day))
+      random_request(edit rng, model, rng.between(1, last_tick))
     })
 
     record_in_both(edit history, edit model, requests)

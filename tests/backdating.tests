@@ -1,4 +1,4 @@
-import pathtime { Action, Change, History, Reason, Refusal, Span }
+import pathtime { Action, Change, History, Period, Reason, Refusal, Span }
 import ./helpers { day, days, history_of, item_at }
 
 test "later changes stay with their items when a rename is backdated" {
@@ -71,4 +71,18 @@ test "one impossible change refuses its whole batch" {
   ]) fails Refusal { subject: :change(bad), reason: :no_such_item }
   expect history.record_all([]).is_empty()
   expect history == before
+}
+
+test "a batch is put in order to the microsecond" {
+  var history = History.new()
+  items = history.record_all([
+    Change { at: day(1) + 2us, path: "/b", action: :remove },
+    Change { at: day(1) + 1us, path: "/a", action: :rename("b") },
+    Change { at: day(1), path: "/a", action: :create },
+  ])
+
+  expect history.paths(items[2]) == [
+    Span { path: "/a", period: Period.instant(day(1)) },
+    Span { path: "/b", period: Period.instant(day(1) + 1us) },
+  ]
 }

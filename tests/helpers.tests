@@ -17,3 +17,25 @@ pub fn days(from: Int, until: Int? = none) -> Period {
 pub fn item_at(history: History, path: Str) -> Id {
   history.resolve(path, day(1)) else panic("nothing is at {path}")
 }
+
+// Some neighbors share a second or a millisecond, some are centuries apart, and some are before
+// 1970.
+const tick_offsets: List<Duration> = [
+  24h * -200_000,
+  1us * -2,
+  1us * -1,
+  0us,
+  1us,
+  2us,
+  999ms,
+  24h,
+  24h * 200_000,
+  24h * 200_000 + 1us,
+]
+
+// The moments of the random histories, which are numbered from 0 to 9.
+pub fn tick(n: Int) -> Moment { Moment.epoch() + tick_offsets[n] }
+
+pub fn ticks(from: Int, until: Int?) -> Period {
+  Period { from: tick(from), until: until.map(n => tick(n)) }
+}

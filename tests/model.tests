@@ -3,11 +3,11 @@
 
 import pathtime { Action, Id }
 
-pub data Request { day: Int, path: Text, action: Action }
+pub data Request { tick: Int, path: Text, action: Action }
 
 type Deed = create(Id, Text) | rename(Text) | move(Id) | remove
 
-data Fact { day: Int, item: Id, deed: Deed }
+data Fact { tick: Int, item: Id, deed: Deed }
 
 pub type Model { facts: List<Fact> = [], pub readonly item_count: Int = 0 }
 
@@ -15,18 +15,18 @@ pub fn Model.new() -> Model { Model {} }
 
 pub fn Model.change_count(self) -> Int { @facts.size }
 
-// The path of each item that exists at the end of a day. The root's is empty.
-pub fn Model.paths_on(self, day: Int) -> Map<Id, Text> {
-  replay(@facts.filter(fact => fact.day <= day)) else panic("the facts were checked")
+// The path of each item that exists once a tick's changes are made. The root's is empty.
+pub fn Model.paths_on(self, tick: Int) -> Map<Id, Text> {
+  replay(@facts.filter(fact => fact.tick <= tick)) else panic("the facts were checked")
 }
 
 // Returns the item that each request changed, or none if they're refused.
 pub fn Model.record_all(edit self, requests: [Request]) -> List<Id>? {
   var trial = copy self, items = List.filled(requests.size, Id(0))
-  for day in Set.of(requests.map(request => request.day).sorted()) {
+  for tick in Set.of(requests.map(request => request.tick).sorted()) {
     for position, request in requests {
-      if request.day != day { continue }
-      fact = try trial.fact_for(request, try replay(trial.facts.filter(fact => fact.day <= day)))
+      if request.tick != tick { continue }
+      fact = try trial.fact_for(request, try replay(trial.facts.filter(fact => fact.tick <= tick)))
       trial.facts.push(fact)
       if fact.deed is :create(_, _) { trial.item_count += 1 }
       items[position] = fact.item
@@ -43,14 +43,14 @@ fn Model.fact_for(self, request: Request, paths: Map<Id, Text>) -> Fact? {
     :create => {
       (parent, name) = request.path.cut_last('/')
       creation: Deed = :create(try owner(paths, parent), try name)
-      return Fact { day: request.day, item: Id(@item_count + 1), deed: creation }
+      return Fact { tick: request.tick, item: Id(@item_count + 1), deed: creation }
     }
     :rename(name) => :rename(name)
     :move(parent) => :move(try owner(paths, parent))
     :remove => :remove
   }
 
-  Fact { day: request.day, item: try owner(paths, request.path), deed }
+  Fact { tick: request.tick, item: try owner(paths, request.path), deed }
 }
 
 pub fn owner(paths: Map<Id, Text>, path: Str) -> Id? {
@@ -63,10 +63,10 @@ pub fn owner(paths: Map<Id, Text>, path: Str) -> Id? {
 
 pub fn is_below(path: Str, ancestor: Str) -> Bool { path.starts_with("{ancestor}/") }
 
-// Returns none if any of the facts is impossible on its day.
+// Returns none if any of the facts is impossible on its date.
 fn replay(facts: [Fact]) -> Map<Id, Text>? {
   var paths = Map.of_pairs([(Id(0), Text())])
-  for fact in facts.sorted_by(fact => fact.day) { paths = try after(paths, fact) }
+  for fact in facts.sorted_by(fact => fact.tick) { paths = try after(paths, fact) }
   paths
 }
 

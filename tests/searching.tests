@@ -45,4 +45,18 @@ test "a parent and its child can trade places" {
   ]
 }
 
+test "a search tells apart changes that are a microsecond apart" {
+  var history = history_of(["/a", "/b", "/x"])
+  history.move(day(2), "/b", "/a")
+  history.move(day(2) + 1us, "/x", "/a/b")
+  history.move(day(2) + 2us, "/a/b", "/")
+  expect history.under(item_at(history, "/a"), Period.always()) == [
+    Descendant {
+      item: item_at(history, "/b"),
+      periods: [Period { from: day(2), until: day(2) + 2us }],
+    },
+    Descendant { item: item_at(history, "/x"), periods: [Period.instant(day(2) + 1us)] },
+  ]
+}
+
 expect history_of(["/a"]).under(Id(9), Period.always()).is_empty()
