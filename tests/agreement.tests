@@ -1,9 +1,12 @@
 // Random histories, with few names and few dates so that they collide, compared with the model.
 
-import pathtime { Action, Change, Descendant, History, Id, Period, Removal, Span, Whereabouts }
+import pathtime {
+  Action, Change, Descendant, Event, History, Id, Period, Refusal, Removal, Span, Subject,
+  Whereabouts,
+}
 import random { Rng }
 import ./helpers { tick, ticks }
-import ./model { Model, Request, is_below, owner }
+import ./model { Fact, Model, Objection, Request, is_below, owner }
 
 // Changes are dated from tick 1 to this one.
 const last_tick = 8
@@ -15,11 +18,13 @@ fn random_request(edit rng: Rng, model: Model, n: Int) -> Request {
   paths = model.paths_on(n).values() + ["/a/b"]
   path = pick(edit rng, paths)
   name = pick(edit rng, ["a", "b", "c"])
-  action: Action = match rng.below(10) {
-    0..=3 => return Request { tick: n, path: "{path}/{name}", action: :create }
-    4..=5 => :rename(name)
-    6..=8 => :move(pick(edit rng, paths))
-    else => :remove
+  action: Action = match rng.below(22) {
+    0..=7 => return Request { tick: n, path: "{path}/{name}", action: :create }
+    8..=11 => :rename(name)
+    12..=17 => :move(pick(edit rng, paths))
+    18..=19 => :remove
+    20 => :rename(pick(edit rng, ["", "/", "{name}/", "{name}/{name}"]))
+    else => :create
   }
 
   Request { tick: n, path, action }
@@ -29,11 +34,34 @@ fn change_for(request: Request) -> Change {
   Change { at: tick(request.tick), path: request.path, action: request.action }
 }
 
+fn event_for(fact: Fact) -> Event {
+  Event { at: tick(fact.tick), item: fact.item, effect: fact.effect }
+}
+
+fn is_justified(refusal: Refusal, objection: Objection) -> Bool {
+  subject: Subject = match objection.culprit {
+    :request(request) => :change(change_for(request))
+    :fact(fact) => :event(event_for(fact))
+  }
+
+  refusal.subject == subject and objection.reasons.has(refusal.reason)
+}
+
 fn record_in_both(edit history: History, edit model: Model, requests: [Request]) {
   before = history
-  items: List<Id>? = history.record_all(requests.map(change_for)) catch _ { none }
-  expect items == model.record_all(requests)
-  expect items is not none or history == before
+  var objection: Objection? = none
+  expected: List<Id>? = model.record_all(requests) catch found {
+    objection = found
+    none
+  }
+
+  items: List<Id>? = history.record_all(requests.map(change_for)) catch refusal {
+    expect objection is some(found) and is_justified(refusal, found)
+    expect history == before
+    none
+  }
+
+  expect items == expected
 }
 
 fn shown(path: Str) -> Text {
@@ -94,17 +122,17 @@ fn expected_under(
 
 fn expect_agreement(history: History, model: Model) {
   worlds = List.filled_by(last_tick + 1, n => model.paths_on(n))
-  expect history.events().size == model.change_count()
+  expect history.events() == model.in_date_order().map(event_for)
   expect History.from_events(history.events()) == history
 
-  for number in 1..=model.item_count + 1 {
+  for number in 1..=model.item_count() + 1 {
     item = Id(number)
     expect history.paths(item) == expected_spans(worlds, item)
     expect history.lifetime(item) == expected_lifetime(worlds, item)
     for n, world in worlds { expect history.path_at(item, tick(n)) == world.get(item) }
   }
 
-  for number in 0..=model.item_count + 1 {
+  for number in 0..=model.item_count() + 1 {
     ancestor = Id(number)
     for from in 0..=last_tick {
       for until in [some(from + 1), min(from + 4, worlds.size), none] {

@@ -1,56 +1,71 @@
 // A slow, plain history to compare the package with. It keeps each item's whole path as text,
 // rewrites those of all the descendants at each change, and replays everything for each question.
 
-import pathtime { Action, Id }
+import pathtime { Action, Effect, Id, Place, Reason }
 
+// Its paths have no spare slashes, so the root's is empty.
 pub data Request { tick: Int, path: Text, action: Action }
 
-type Deed = create(Id, Text) | rename(Text) | move(Id) | remove
+pub data Fact { tick: Int, item: Id, effect: Effect }
 
-data Fact { tick: Int, item: Id, deed: Deed }
+// The first thing in date order that's impossible, and all that's wrong with it. The package may
+// give any of those reasons.
+pub data Objection { culprit: Culprit, reasons: List<Reason> }
 
-pub type Model { facts: List<Fact> = [], pub readonly item_count: Int = 0 }
+pub type Culprit = request(Request) | fact(Fact)
+
+// `facts` is in the order of recording.
+pub type Model { facts: List<Fact> = [] }
 
 pub fn Model.new() -> Model { Model {} }
 
-pub fn Model.change_count(self) -> Int { @facts.size }
+pub fn Model.item_count(self) -> Int { @facts.count(is_creation) }
 
-// The path of each item that exists once a tick's changes are made. The root's is empty.
+pub fn Model.in_date_order(self) -> List<Fact> { @facts.sorted_by(fact => fact.tick) }
+
+// The path of each item that exists once a tick's changes are made.
 pub fn Model.paths_on(self, tick: Int) -> Map<Id, Text> {
-  replay(@facts.filter(fact => fact.tick <= tick)) else panic("the facts were checked")
+  replay(@facts.filter(fact => fact.tick <= tick)) catch _ { panic("the facts were checked") }
 }
 
-// Returns the item that each request changed, or none if they're refused.
-pub fn Model.record_all(edit self, requests: [Request]) -> List<Id>? {
+// Returns the item that each request changed.
+pub fn Model.record_all(edit self, requests: [Request]) -> List<Id> fails Objection {
   var trial = copy self, items = List.filled(requests.size, Id(0))
   for tick in Set.of(requests.map(request => request.tick).sorted()) {
     for position, request in requests {
       if request.tick != tick { continue }
-      fact = try trial.fact_for(request, try replay(trial.facts.filter(fact => fact.tick <= tick)))
+      paths = replay(trial.facts.filter(fact => fact.tick <= tick))
+      fact = trial.fact_for(request, paths)
+      reasons = faults(paths, fact)
+      if not reasons.is_empty() { fail Objection { culprit: :request(request), reasons } }
       trial.facts.push(fact)
-      if fact.deed is :create(_, _) { trial.item_count += 1 }
       items[position] = fact.item
     }
   }
 
-  _ = try replay(trial.facts)
+  _ = replay(trial.facts)
   self = trial
   items
 }
 
-fn Model.fact_for(self, request: Request, paths: Map<Id, Text>) -> Fact? {
-  deed: Deed = match request.action {
+// Stands in for an item that a request's path doesn't name.
+const nobody = Id(-1)
+
+fn Model.fact_for(self, request: Request, paths: Map<Id, Text>) -> Fact fails Objection {
+  (parent, last_name) = request.path.cut_last('/')
+  var item = owner(paths, request.path) else nobody
+  effect: Effect = match request.action {
     :create => {
-      (parent, name) = request.path.cut_last('/')
-      creation: Deed = :create(try owner(paths, parent), try name)
-      return Fact { tick: request.tick, item: Id(@item_count + 1), deed: creation }
+      name = last_name else fail Objection { culprit: :request(request), reasons: [:is_root] }
+      item = Id(@item_count() + 1)
+      :created(Place { parent: owner(paths, parent) else nobody, name })
     }
-    :rename(name) => :rename(name)
-    :move(parent) => :move(try owner(paths, parent))
-    :remove => :remove
+    :rename(name) => :renamed(name)
+    :move(new_parent) => :moved(owner(paths, new_parent) else nobody)
+    :remove => :removed
   }
 
-  Fact { tick: request.tick, item: try owner(paths, request.path), deed }
+  Fact { tick: request.tick, item, effect }
 }
 
 pub fn owner(paths: Map<Id, Text>, path: Str) -> Id? {
@@ -63,37 +78,68 @@ pub fn owner(paths: Map<Id, Text>, path: Str) -> Id? {
 
 pub fn is_below(path: Str, ancestor: Str) -> Bool { path.starts_with("{ancestor}/") }
 
-// Returns none if any of the facts is impossible on its date.
-fn replay(facts: [Fact]) -> Map<Id, Text>? {
+fn is_creation(fact: Fact) -> Bool { fact.effect is :created(_) }
+
+fn replay(facts: [Fact]) -> Map<Id, Text> fails Objection {
   var paths = Map.of_pairs([(Id(0), Text())])
-  for fact in facts.sorted_by(fact => fact.tick) { paths = try after(paths, fact) }
+  for fact in facts.sorted_by(fact => fact.tick) {
+    reasons = faults(paths, fact)
+    if not reasons.is_empty() { fail Objection { culprit: :fact(fact), reasons } }
+    paths = after(paths, fact)
+  }
+
   paths
 }
 
-fn after(paths: Map<Id, Text>, fact: Fact) -> Map<Id, Text>? {
-  var next = copy paths
-  if fact.deed is :create(parent, name) {
-    next[fact.item] = "{try paths.get(parent)}/{name}"
-  } else {
-    from = try paths.get(fact.item)
-    (parent, last_part) = from.cut_last('/')
-    name = try last_part
-    to: Text? = match fact.deed {
-      :rename(new_name) => "{parent}/{new_name}"
-      :move(new_parent) => "{try paths.get(new_parent)}/{name}"
-      else => none
-    }
+// Returns all that makes a fact impossible.
+fn faults(paths: Map<Id, Text>, fact: Fact) -> List<Reason> {
+  (parent, name): (Id?, Text?) = match fact.effect {
+    :created(place) => (place.parent, place.name)
+    :renamed(name) => (none, name)
+    :moved(parent) => (parent, none)
+    :removed => (none, none)
+  }
 
-    if to is some(target) and is_below(target, from) { return none }
-    for item, path in paths {
-      if path != from and not is_below(path, from) { continue }
-      if to is some(target) {
-        next[item] = "{target}{path[from.size..]}"
-      } else {
-        _ = next.swap_remove(item)
-      }
+  var reasons = List<Reason>()
+  if fact.item == Id(0) { reasons.push(:is_root) }
+  if not is_creation(fact) and not paths.has(fact.item) { reasons.push(:no_such_item) }
+  if parent is some(id) and not paths.has(id) { reasons.push(:no_such_parent) }
+  if name is some(text) and (text == "" or text.contains("/")) { reasons.push(:bad_name) }
+  if reasons.is_empty() and destination(paths, fact) is some(to) {
+    if paths.get(fact.item) is some(from) and is_below(to, from) { reasons.push(:inside_itself) }
+    if owner(paths, to) is some(holder) and holder != fact.item { reasons.push(:name_taken) }
+  }
+
+  reasons
+}
+
+// The path that a fact gives its item, which is none for a removal.
+fn destination(paths: Map<Id, Text>, fact: Fact) -> Text? {
+  match fact.effect {
+    :created(place) => "{paths[place.parent]}/{place.name}"
+    :renamed(name) => "{paths[fact.item].cut_last('/').0}/{name}"
+    :moved(parent) => "{paths[parent]}/{try paths[fact.item].cut_last('/').1}"
+    :removed => none
+  }
+}
+
+fn after(paths: Map<Id, Text>, fact: Fact) -> Map<Id, Text> {
+  var next = copy paths
+  to = destination(paths, fact)
+  if is_creation(fact) {
+    next[fact.item] = to else panic("a creation has a destination")
+    return next
+  }
+
+  from = paths[fact.item]
+  for item, path in paths {
+    if path != from and not is_below(path, from) { continue }
+    if to is some(target) {
+      next[item] = "{target}{path[from.size..]}"
+    } else {
+      _ = next.swap_remove(item)
     }
   }
 
-  if Set.of(next.values()).size == next.size { next } else { none }
+  next
 }
