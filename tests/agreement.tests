@@ -11,13 +11,24 @@ import ./model { Fact, Model, Objection, Request, is_below, owner }
 // Changes are dated from tick 1 to this one.
 const last_tick = 8
 
+// Each history uses one set of names. Most sets have names that a careless comparison would
+// confuse.
+const name_sets: List<List<Text>> = [
+  ["a", "b", "c"],
+  ["a", " a", "a "],
+  ["a", "A", "aa"],
+  ["\u{e9}", "e\u{301}", "%C3%A9"],
+  [".", "..", " "],
+  ["a", "a\n", `a\b`],
+]
+
 fn pick(edit rng: Rng, texts: [Text]) -> Text { texts[rng.below(texts.size)] }
 
 // Mostly names items that exist at the tick, so that many requests are accepted.
-fn random_request(edit rng: Rng, model: Model, n: Int) -> Request {
+fn random_request(edit rng: Rng, model: Model, names: [Text], n: Int) -> Request {
   paths = model.paths_on(n).values() + ["/a/b"]
   path = pick(edit rng, paths)
-  name = pick(edit rng, ["a", "b", "c"])
+  name = pick(edit rng, names)
   action: Action = match rng.below(22) {
     0..=7 => return Request { tick: n, path: "{path}/{name}", action: :create }
     8..=11 => :rename(name)
@@ -30,8 +41,39 @@ fn random_request(edit rng: Rng, model: Model, n: Int) -> Request {
   Request { tick: n, path, action }
 }
 
+// The slashes depend on the tick, so that each way of writing a path is tried.
+fn respelled(path: Str, n: Int) -> Text {
+  match n % 4 {
+    0 => path
+    1 => "{path}/"
+    2 => path.trim_prefix("/")
+    else => path.replace("/", "//")
+  }
+}
+
 fn change_for(request: Request) -> Change {
-  Change { at: tick(request.tick), path: request.path, action: request.action }
+  n = request.tick
+  action: Action = if request.action is :move(parent) {
+    :move(respelled(parent, n))
+  } else {
+    request.action
+  }
+
+  Change { at: tick(n), path: respelled(request.path, n), action }
+}
+
+// A single change goes through the call that has its name.
+fn record(edit history: History, changes: [Change]) -> List<Id> fails Refusal {
+  [change] = changes else return history.record_all(changes)
+  item = history.resolve(change.path, change.at)
+  match change.action {
+    :create => return [history.create(change.at, change.path)]
+    :rename(name) => history.rename(change.at, change.path, name)
+    :move(parent) => history.move(change.at, change.path, parent)
+    :remove => history.remove(change.at, change.path)
+  }
+
+  [item else panic("a change was accepted for a path that named nothing")]
 }
 
 fn event_for(fact: Fact) -> Event {
@@ -55,7 +97,7 @@ fn record_in_both(edit history: History, edit model: Model, requests: [Request])
     none
   }
 
-  items: List<Id>? = history.record_all(requests.map(change_for)) catch refusal {
+  items: List<Id>? = record(edit history, requests.map(change_for)) catch refusal {
     expect objection is some(found) and is_justified(refusal, found)
     expect history == before
     none
@@ -146,7 +188,7 @@ fn expect_agreement(history: History, model: Model) {
     for n, world in worlds {
       item = owner(world, path)
       now = (n + path.size) % worlds.size
-      expect history.resolve(path, tick(n)) == item
+      expect history.resolve(respelled(path, now), tick(n)) == item
       expect history.follow(path, tick(n), tick(now))?.whereabouts
         == item.map(found => expected_whereabouts(worlds, found, now))
     }
@@ -155,9 +197,10 @@ fn expect_agreement(history: History, model: Model) {
 
 test "changes in date order agree with the model" (seed: u32) {
   var rng = random.new(seed), history = History.new(), model = Model.new()
+  names = name_sets[rng.below(name_sets.size)]
   for n in 1..=last_tick {
     for _ in 0..rng.below(12) {
-      record_in_both(edit history, edit model, [random_request(edit rng, model, n)])
+      record_in_both(edit history, edit model, [random_request(edit rng, model, names, n)])
     }
   }
 
@@ -166,9 +209,10 @@ test "changes in date order agree with the model" (seed: u32) {
 
 test "backdated changes and batches agree with the model" (seed: u32) {
   var rng = random.new(seed), history = History.new(), model = Model.new()
+  names = name_sets[rng.below(name_sets.size)]
   for _ in 0..100 {
     requests = List.filled_by(rng.between(1, 3), _ => {
-      random_request(edit rng, model, rng.between(1, last_tick))
+      random_request(edit rng, model, names, rng.between(1, last_tick))
     })
 
     record_in_both(edit history, edit model, requests)

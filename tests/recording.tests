@@ -1,5 +1,5 @@
-import pathtime { Action, Change, History, Reason, Refusal, root }
-import ./helpers { day, history_of }
+import pathtime { Action, Change, History, Reason, Refusal, Span, root }
+import ./helpers { day, days, history_of, item_at }
 
 test "a path means what it meant on the date" {
   var history = history_of(["/Sales", "/Overseas"])
@@ -103,4 +103,17 @@ test "a name with a slash can be percent-encoded" {
   var history = history_of(["/a"])
   history.rename(day(2), "/a", "A/V".percent_encode())
   expect history.resolve("/A%2FV", day(2)) is not none
+}
+
+test "names are kept and compared exactly" {
+  name = each(" a", "a ", "A", "a\t", "%61", "..")
+  var history = history_of(["/a", "/b", "/b/a", "/b/x"])
+  created = history.create(day(2), name)
+  history.rename(day(2), "/b/x", name)
+  history.move(day(3), "/a", name)
+  history.remove(day(4), name)
+
+  expect history.paths(created) == [Span { path: "/{name}", period: days(2, 4) }]
+  expect history.path_at(item_at(history, "/b/x"), day(4)) == "/b/{name}"
+  expect history.path_at(item_at(history, "/a"), day(3)) == "/{name}/a"
 }
