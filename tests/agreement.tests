@@ -1,7 +1,8 @@
 // Random histories, with few names and few dates so that they collide, compared with the model.
 
+import json
 import pathtime {
-  Action, Change, Descendant, Event, History, Id, Period, Refusal, Removal, Span, Subject,
+  Action, Change, Descendant, Event, History, Id, Period, Place, Refusal, Removal, Span, Subject,
   Whereabouts,
 }
 import random { Rng }
@@ -219,4 +220,56 @@ test "backdated changes and batches agree with the model" (seed: u32) {
   }
 
   expect_agreement(history, model)
+}
+
+// Spoils one fact, or loses, repeats or misplaces it. The result is often still a possible history.
+fn damage(edit rng: Rng, edit facts: List<Fact>, names: [Text]) {
+  position = rng.below(facts.size)
+  fact = copy facts[position]
+  other = Id(rng.between(-1, facts.size / 2 + 1))
+  name = pick(edit rng, names + ["", "a/b"])
+  match rng.below(9) {
+    0 => _ = facts.remove(position)
+    1 => facts.push(Fact { ..fact, tick: rng.between(1, last_tick) })
+    2 => facts.swap(position, rng.below(facts.size))
+    3 => facts[position].tick = rng.between(1, last_tick)
+    4 => facts[position].item = other
+    5 => facts[position].effect = :created(Place { parent: other, name })
+    6 => facts[position].effect = :renamed(name)
+    7 => facts[position].effect = :moved(other)
+    else => facts[position].effect = :removed
+  }
+}
+
+test "damaged events are read back only if the model accepts them" (seed: u32) {
+  var rng = random.new(seed), original = Model.new()
+  names = name_sets[rng.below(name_sets.size)]
+  while original.in_date_order().size < 15 {
+    request = random_request(edit rng, original, names, rng.between(1, last_tick))
+    _ = original.record_all([request]) catch _ { [] }
+  }
+
+  for _ in 0..10 {
+    var facts = original.in_date_order(), objection: Objection? = none
+    for _ in 0..rng.between(1, 2) { damage(edit rng, edit facts, names) }
+    expected: Model? = Model.from_facts(facts) catch found {
+      objection = found
+      none
+    }
+
+    saved = facts.map(event_for)
+    var history = History.from_events(saved) catch refusal {
+      expect objection is some(found) and is_justified(refusal, found)
+      expect json.try_decode<History>(json.encode(saved)) is none
+      continue
+    }
+
+    // What was read back has to go on as the model does, and give out the same ids.
+    var model = expected else panic("impossible events were accepted")
+    for n in 1..=last_tick {
+      record_in_both(edit history, edit model, [random_request(edit rng, model, names, n)])
+    }
+
+    expect_agreement(history, model)
+  }
 }

@@ -19,6 +19,25 @@ pub type Model { facts: List<Fact> = [] }
 
 pub fn Model.new() -> Model { Model {} }
 
+// Takes facts that come from outside, whose ids can't be trusted.
+pub fn Model.from_facts(facts: [Fact]) -> Model fails Objection {
+  model = Model { facts }
+  sorted = model.in_date_order()
+  var unused = List.filled_by(model.item_count(), n => Id(n + 1))
+  for position, fact in sorted {
+    if not is_creation(fact) { continue }
+    if not unused.has(fact.item) {
+      reasons = faults(replay(sorted[..position]), fact) + [:bad_id]
+      fail Objection { culprit: :fact(fact), reasons }
+    }
+
+    unused.retain(id => id != fact.item)
+  }
+
+  _ = replay(facts)
+  model
+}
+
 pub fn Model.item_count(self) -> Int { @facts.count(is_creation) }
 
 pub fn Model.in_date_order(self) -> List<Fact> { @facts.sorted_by(fact => fact.tick) }
