@@ -1,4 +1,5 @@
 import bytes
+import codec
 import json
 import pathtime { Event, History, Id, Period, Place, Reason, Refusal, root }
 import ./helpers { day, history_of }
@@ -20,6 +21,27 @@ test "a history reads back from JSON and from bytes" {
   history = eventful_history()
   expect json.decode<History>(json.encode(history)) == history
   expect bytes.try_decode<History>(bytes.encode(history)) == history
+}
+
+// What the first release wrote for `eventful_history`.
+const first_json = """
+  [\{"at":"1970-01-01T00:00:00.000Z","item":3,"effect":\{"created":\{"parent":0,"name":"backdated"}}},
+  \{"at":"1970-01-02T00:00:00.000Z","item":1,"effect":\{"created":\{"parent":0,"name":"a"}}},
+  \{"at":"1970-01-02T00:00:00.000Z","item":2,"effect":\{"created":\{"parent":0,"name":"b"}}},
+  \{"at":"1970-01-03T00:00:00.000Z","item":1,"effect":\{"renamed":"c"}},
+  \{"at":"1970-01-04T00:00:00.000Z","item":1,"effect":\{"moved":2}},
+  \{"at":"1970-01-05T00:00:00.000Z","item":2,"effect":"removed"}]
+  """
+
+const first_bytes =
+  "a603ad42deac3ae30003c15645823016df3000496261636b64617465641c0060d71d1401c1564582"
+    + "3016df300041611c0060d71d1402c15645823016df300041621c00c0ae3b2801c1027d41631c002086593c01c1411e02"
+    + "1c00805d775002c02cc0"
+
+test "what the first release saved still reads back" {
+  history = eventful_history()
+  expect json.decode<History>(first_json) == history
+  expect bytes.try_decode<History>(codec.from_hex(first_bytes) else panic("it's hex")) == history
 }
 
 test "any moment reads back" (at: Moment) {
