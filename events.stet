@@ -2,6 +2,7 @@
 
 import bytes { Bytes }
 import json { Json }
+import ./meaning
 import ./path_text
 import ./tree { Id, Place, Tree, root }
 
@@ -25,13 +26,28 @@ pub table Reason | message: Str {
 // An event that has been applied, and the place that its item had just before.
 pub data Step { event: Event, before: Place? }
 
-// Applies an event to a tree that has no later ones.
-pub fn apply(edit tree: Tree, event: Event) -> Step fails Reason {
+// Applies an event to a tree that has no later ones. `past` is the events that made the tree.
+pub fn apply(edit tree: Tree, event: Event, past: ProofOnly<List<Event>>) -> Step fails Reason {
+  proved require meaning.matches(tree, event.at, past)
+
+  claim succeeds == meaning.allows(past, event)
   claim if succeeds { result.event == event } else { identical(tree, old tree) }
 
   // It changes the place of one item, and only from its own date.
   claim every item: Id, at: Moment {
     if item != event.item or at < event.at { tree.place(item, at) == (old tree).place(item, at) }
+  }
+
+  claim if succeeds {
+    result.before == meaning.place(past, event.item)
+      and meaning.differ_by(old tree, tree, event, meaning.changed(result.before, event.effect))
+  }
+
+  proof unfold meaning.allows(past, event)
+  prove every item: Id, ancestor: Id {
+    tree.reaches(item, ancestor, event.at) == meaning.reaches(past, item, ancestor)
+  } by {
+    meaning.same_reach(tree, event.at, past, item, ancestor)
   }
 
   if event.item == root { fail :is_root }
@@ -47,6 +63,7 @@ pub fn apply(edit tree: Tree, event: Event) -> Step fails Reason {
 // Takes back the last step that was applied.
 pub fn undo(edit tree: Tree, step: Step) {
   claim every at: Moment { at >= step.event.at or tree.agrees_with(old tree, at) }
+  claim meaning.differ_by(old tree, tree, step.event, step.before)
 
   // allow(slow-guard): the loops in its checks are binary searches.
   tree.put(step.event.item, step.event.at, step.before)

@@ -10,7 +10,9 @@ pub module
 import bytes { Bytes }
 import json { Json }
 import ./descendants
-import ./events { Step }
+import ./events
+import ./journal { Journal, events_of }
+import ./meaning { creates, has_ids_to, is_creation, is_new, is_orderly }
 import ./path_text
 import ./period
 import ./spans
@@ -73,8 +75,10 @@ pub data Removal { at: Moment, last_path: Text }
 
 pub data Followed { item: Id, whereabouts: Whereabouts }
 
-// `log` is in date order, and `tree` is the outcome of its steps.
-pub type History { tree: Tree, log: List<Step>, created_count: Size }
+pub type History { journal: Journal, created_count: Size }
+  // The ids that have been given out run from 1 to `created_count`, so the next one is new.
+  claim @created_count == events_of(@journal.log).count(is_creation)
+  claim has_ids_to(events_of(@journal.log), @created_count)
 
 History is Equal
 
@@ -91,13 +95,18 @@ pub History is StandIn {
   }
 }
 
-pub fn History.new() -> History { History { tree: Tree.new(), log: [], created_count: 0 } }
+pub fn History.new() -> History { History { journal: Journal.new(), created_count: 0 } }
 
 // Rebuilds a history from what `events` returned, with the same ids.
 pub fn History.from_events(saved: [Event]) -> History fails Refusal {
   created_count = saved.count(event => event.effect is :created(_))
-  var history = History { ..History.new(), created_count }, created = Set<Id>()
-  for event in saved.sorted_by(event => event.at) {
+  sorted = saved.sorted_by(event => event.at)
+  var rebuilt = Journal.new(), created = Set<Id>()
+  for done, event in sorted {
+    invariant events_of(rebuilt.log) == sorted[..done]
+    invariant has_ids_to(sorted[..done], created_count)
+    invariant every item: Id { created.has(item) == creates(sorted[..done], item) }
+
     if event.effect is :created(_) {
       // An id that was used twice, now or by a later `create`, would join two items' histories.
       if created.has(event.item) or not 1 <= Int(event.item) <= created_count {
@@ -107,10 +116,10 @@ pub fn History.from_events(saved: [Event]) -> History fails Refusal {
       created.add(event.item)
     }
 
-    history.reapply(event)
+    reapply(edit rebuilt, event)
   }
 
-  history
+  History { journal: rebuilt, created_count }
 }
 
 // Creates an item, whose parent has to exist. It's a new item even if its path has been used
@@ -141,52 +150,66 @@ pub fn History.record(edit self, change: Change) -> Id fails Refusal { @record_a
 // may be in any order, and those with the same moment apply in the order given.
 pub fn History.record_all(edit self, changes: [Change]) -> List<Id> fails Refusal {
   // Each change is stored once, however many items it affects.
-  claim @log.size == old @log.size + if succeeds { changes.size } else { 0 }
+  claim @journal.log.size == old @journal.log.size + if succeeds { changes.size } else { 0 }
 
   // Every path from before the changes means what it did.
   claim every item: Id, names: List<Text>, at: Moment {
     if succeeds and changes.all(change => at < change.at) {
-      @tree.has_path(item, names, at) == (old @tree).has_path(item, names, at)
+      @journal.tree.has_path(item, names, at) == (old @journal.tree).has_path(item, names, at)
     }
   }
 
-  start = changes.min_by(change => change.at)?.at else return []
-  later = @rewind_to((@log.find_last_where(step => step.event.at <= start) else -1) + 1)
-  (kept, created_count) = (@log.size, @created_count)
-  @merge(changes, later) catch refusal {
-    _ = @rewind_to(kept)
-    @created_count = created_count
-    for event in later {
-      @reapply(event) catch _ { panic("these events applied before") }
-    }
+  // A refusal leaves the history as it was.
+  claim if fails { @is_same_as(old self) }
 
+  start = changes.min_by(change => change.at)?.at else return []
+  kept = (@journal.log.find_last_where(step => step.event.at <= start) else -1) + 1
+  later = @journal.rewind_to(kept)
+  spec earlier = events_of(@journal.log)
+  prove events_of(old @journal.log) == earlier + later
+  prove every event in later { is_new(earlier, event) }
+  created_count = @created_count
+  merge(edit @journal, edit @created_count, changes, later) catch refusal {
+    _ = @journal.rewind_to(kept)
+    @created_count = created_count
+    prove events_of(@journal.log) == earlier
+    reapply_all(edit @journal, later) catch _ { panic("these events applied before") }
+    proof meaning.same_places(@journal.tree, old @journal.tree, earlier + later)
     fail refusal
   }
 }
 
+// Whether two histories have the same events and the same next id, and put each item in the same
+// place at every moment.
+spec fn History.is_same_as(self, other: History) -> Bool {
+  events_of(@journal.log) == events_of(other.journal.log)
+    and @created_count == other.created_count
+    and every at: Moment { @journal.tree.agrees_with(other.journal.tree, at) }
+}
+
 // Returns what has been recorded, in date order, with one event for each change.
-pub fn History.events(self) -> List<Event> { @log.map(step => step.event) }
+pub fn History.events(self) -> List<Event> { @journal.events() }
 
 // Returns the item that a path named at that moment.
 pub fn History.resolve(self, path: Str, at: Moment) -> Id? {
   claim every item: Id {
-    @tree.has_path(item, path_text.parse(path), at) == (result == item)
+    @journal.tree.has_path(item, path_text.parse(path), at) == (result == item)
   }
 
-  @tree.resolve(path_text.parse(path), at)
+  @journal.tree.resolve(path_text.parse(path), at)
 }
 
 // Returns the path that an item had at that moment, or none if it didn't exist then.
 pub fn History.path_at(self, item: Id, at: Moment) -> Text? {
-  claim (result is none) == every names: List<Text> { not @tree.has_path(item, names, at) }
+  claim (result is none) == every names: List<Text> { not @journal.tree.has_path(item, names, at) }
   claim every names: List<Text> {
-    if @tree.has_path(item, names, at) { result == path_text.format(names) }
+    if @journal.tree.has_path(item, names, at) { result == path_text.format(names) }
   }
 
   // The path leads back to this item, so it's never reported for another.
   claim if result is some(path) { @resolve(path, at) == item }
 
-  names = try @tree.locate(item, at).names
+  names = try @journal.tree.locate(item, at).names
   proof path_text.reads_back(names)
   path_text.format(names)
 }
@@ -239,13 +262,13 @@ pub fn History.paths(self, item: Id) -> List<Span> {
     if @path_at(item, at) is not none { result.any(span => span.period.has(at)) }
   }
 
-  spans.of(@tree, item)
+  spans.of(@journal.tree, item)
     .map(span => Span { path: path_text.format(span.names), period: span.period })
 }
 
 // Returns the time from an item's creation to its removal, or none if it never existed.
 pub fn History.lifetime(self, item: Id) -> Period? {
-  found = spans.of(@tree, item)
+  found = spans.of(@journal.tree, item)
   Period { from: (try found.first()).period.from, until: (try found.last()).period.until }
 }
 
@@ -253,98 +276,141 @@ pub fn History.lifetime(self, item: Id) -> Period? {
 // follows the ancestor through its own renames and moves. Items are in the order of their ids.
 pub fn History.under(self, ancestor: Id, period: Period) -> List<Descendant> {
   while_alive = (@lifetime(ancestor) else return []).overlap(period) else return []
-  descendants.of(@tree, ancestor, while_alive)
+  descendants.of(@journal.tree, ancestor, while_alive)
 }
 
 fn History.removal(self, item: Id) -> Removal? {
-  found = spans.of(@tree, item)
+  found = spans.of(@journal.tree, item)
   last = try found.last()
   Removal { at: try last.period.until, last_path: path_text.format(last.names) }
 }
 
-// Undoes all but the first `count` steps, and returns their events in date order.
-fn History.rewind_to(edit self, count: Size) -> List<Event> {
-  claim @log == (old @log)[..count] and result == (old @log)[count..].map(step => step.event)
-  claim every at: Moment {
-    if result.all(event => at < event.at) { @tree.agrees_with(old @tree, at) }
-  }
-
-  undone = @log.split_off(count)
-  for step in reverse undone {
-    // Stating this keeps the proof quick.
-    invariant every at: Moment {
-      if undone.all(one => at < one.event.at) { @tree.agrees_with(old @tree, at) }
+// Returns the positions of the changes, by date and then in the order given.
+fn date_order(changes: [Change]) -> List<Int> {
+  claim result.size == changes.size
+  claim every position in result { 0 <= position < changes.size }
+  claim every position in 0..changes.size { result.has(position) }
+  claim every j in 0..result.size {
+    every i in 0..j {
+      changes[result[i]].at < changes[result[j]].at
+        or (changes[result[i]].at == changes[result[j]].at and result[i] < result[j])
     }
-
-    events.undo(edit @tree, step)
   }
 
-  undone.map(step => step.event)
+  List.filled_by(changes.size, i => i).sorted_by(i => changes[i].at)
 }
 
 // Applies new changes and the events that were undone for them, in date order. An old event comes
 // before a new change with the same moment.
-fn History.merge(edit self, changes: [Change], later: [Event]) -> List<Id> fails Refusal {
-  claim if succeeds { @log.size == old @log.size + changes.size + later.size }
+fn merge(
+  edit journal: Journal,
+  edit created_count: Size,
+  changes: [Change],
+  later: [Event],
+) -> List<Id> fails Refusal {
+  proved require is_orderly(later)
+    and every event in later { is_new(events_of(journal.log), event) }
+  proved require every change in changes {
+    every event in events_of(journal.log) { event.at <= change.at }
+  }
+
+  proved require has_ids_to(events_of(journal.log), created_count)
+    and has_ids_to(later, created_count)
+  proved require created_count
+    == events_of(journal.log).count(is_creation) + later.count(is_creation)
+
+  claim events_of(old journal.log).is_prefix_of(events_of(journal.log))
+  claim if succeeds {
+    journal.log.size == old journal.log.size + changes.size + later.size
+      and has_ids_to(events_of(journal.log), created_count)
+      and created_count == events_of(journal.log).count(is_creation)
+  }
+
   claim every at: Moment {
     if changes.all(change => at < change.at) and later.all(event => at < event.at) {
-      @tree.agrees_with(old @tree, at)
+      journal.tree.agrees_with(old journal.tree, at)
     }
   }
 
   var items = List.filled(changes.size, root), redone = 0
-  order = List.filled_by(changes.size, i => i).sorted_by(i => changes[i].at)
+  order = date_order(changes)
   for done, position in order {
-    // Stating the count keeps its proof quick.
-    invariant @log.size == old @log.size + done + redone
-
-    change = changes[position]
-    while redone < later.size and later[redone].at <= change.at {
-      // Stating the count keeps its proof quick.
-      invariant @log.size == old @log.size + done + redone
-
-      @reapply(later[redone])
-      redone += 1
+    invariant 0 <= redone <= later.size and journal.log.size == old journal.log.size + done + redone
+    invariant events_of(old journal.log).is_prefix_of(events_of(journal.log))
+    invariant every j in redone..later.size { is_new(events_of(journal.log), later[j]) }
+    invariant every j in done..order.size {
+      every event in events_of(journal.log) { event.at <= changes[order[j]].at }
     }
 
-    items[position] = @append(change) catch reason {
+    invariant has_ids_to(events_of(journal.log), created_count) and has_ids_to(later, created_count)
+    invariant created_count
+      == events_of(journal.log).count(is_creation) + later[redone..].count(is_creation)
+    invariant every at: Moment {
+      if changes.all(change => at < change.at) and later.all(event => at < event.at) {
+        journal.tree.agrees_with(old journal.tree, at)
+      }
+    }
+
+    change = changes[position]
+    due = redone + later[redone..].partition_point(event => event.at <= change.at)
+    reapply_all(edit journal, later[redone..due])
+    redone = due
+    items[position] = append(edit journal, edit created_count, change) catch reason {
       fail Refusal { subject: :change(change), reason }
     }
   }
 
-  for event in later[redone..] { @reapply(event) }
+  reapply_all(edit journal, later[redone..])
   items
 }
 
-fn History.append(edit self, change: Change) -> Id fails Reason {
-  event = @event_for(change)
-  @log.push(events.apply(edit @tree, event))
-  if event.effect is :created(_) { @created_count += 1 }
+fn append(edit journal: Journal, edit created_count: Size, change: Change) -> Id fails Reason {
+  proved require every event in events_of(journal.log) { event.at <= change.at }
+  proved require has_ids_to(events_of(journal.log), created_count)
+
+  event = event_for(journal.tree, created_count, change)
+  journal.append(event)
+  if event.effect is :created(_) { created_count += 1 }
   event.item
 }
 
-fn History.reapply(edit self, event: Event) fails Refusal {
-  step = events.apply(edit @tree, event) catch reason {
-    fail Refusal { subject: :event(event), reason }
+fn reapply_all(edit journal: Journal, later: [Event]) fails Refusal {
+  proved require is_orderly(later)
+    and every event in later { is_new(events_of(journal.log), event) }
+
+  claim events_of(old journal.log).is_prefix_of(events_of(journal.log))
+  claim if succeeds { events_of(journal.log) == events_of(old journal.log) + later }
+  claim every at: Moment {
+    if later.all(event => at < event.at) { journal.tree.agrees_with(old journal.tree, at) }
   }
 
-  @log.push(step)
+  for done, event in later {
+    invariant events_of(journal.log) == events_of(old journal.log) + later[..done]
+
+    reapply(edit journal, event)
+  }
+}
+
+fn reapply(edit journal: Journal, event: Event) fails Refusal {
+  proved require is_new(events_of(journal.log), event)
+
+  journal.append(event) catch reason { fail Refusal { subject: :event(event), reason } }
 }
 
 // Looks up the items that a change's paths name.
-fn History.event_for(self, change: Change) -> Event fails Reason {
+fn event_for(tree: Tree, created_count: Size, change: Change) -> Event fails Reason {
   at = change.at
+  var names = path_text.parse(change.path)
   effect: Effect = match change.action {
     :create => {
-      var names = path_text.parse(change.path)
       name = names.pop() else fail :is_root
-      parent = @tree.resolve(names, at) else fail :no_such_parent
-      return Event { at, item: Id(@created_count + 1), effect: :created(Place { parent, name }) }
+      parent = tree.resolve(names, at) else fail :no_such_parent
+      return Event { at, item: Id(created_count + 1), effect: :created(Place { parent, name }) }
     }
     :rename(name) => :renamed(name)
-    :move(parent) => :moved(@resolve(parent, at) else fail :no_such_parent)
+    :move(parent) => :moved(tree.resolve(path_text.parse(parent), at) else fail :no_such_parent)
     :remove => :removed
   }
 
-  Event { at, item: @resolve(change.path, at) else fail :no_such_item, effect }
+  Event { at, item: tree.resolve(names, at) else fail :no_such_item, effect }
 }

@@ -3,6 +3,8 @@
 // An item only knows its own parent and name. A path is worked out when it's asked for, so moving
 // an item touches none of its descendants.
 
+part proofs/tree
+
 import ./path_text { is_name }
 import ./period { Period, is_before, sooner }
 import ./timeline { Timeline }
@@ -62,12 +64,22 @@ pub spec fn Tree.agrees_with(self, other: Tree, at: Moment) -> Bool {
   every item: Id { @place(item, at) == other.place(item, at) }
 }
 
-pub proof fn paths_agree(a: Tree, b: Tree, item: Id, names: [Text], at: Moment) {
-  about a.agrees_with(b, at), a.has_path(item, names, at)
+// A number of levels, which unlike an Int has no limit.
+pub spec data Levels { count: Int }
 
-  require a.agrees_with(b, at)
+// Whether `ancestor` is the item itself, or its parent, or its parent's parent, and so on.
+pub spec fn Tree.reaches(self, item: Id, ancestor: Id, at: Moment) -> Bool {
+  opaque
 
-  claim a.has_path(item, names, at) == b.has_path(item, names, at)
+  any levels: Levels { @reaches_in(levels.count, item, ancestor, at) }
+}
+
+pub spec fn Tree.reaches_in(self, levels: Int, item: Id, ancestor: Id, at: Moment) -> Bool {
+  decreases max(levels, 0)
+
+  if item == ancestor { return true }
+  place = @place(item, at) else return false
+  levels > 0 and @reaches_in(levels - 1, place.parent, ancestor, at)
 }
 
 // Returns the item that had this path.
@@ -127,8 +139,17 @@ spec fn Tree.has_path_through(
 
 // Whether `ancestor` is the item itself or is above it. An item exists while it's within the root.
 pub fn Tree.is_within(self, item: Id, ancestor: Id, at: Moment) -> Bool {
+  claim result == @reaches(item, ancestor, at)
+
   var current = item
-  while current != ancestor { current = (@place(current, at) else return false).parent }
+  while current != ancestor {
+    invariant @reaches(item, ancestor, at) == @reaches(current, ancestor, at)
+
+    proof climb(self, current, ancestor, at)
+    current = (@place(current, at) else return false).parent
+  }
+
+  proof climb(self, current, ancestor, at)
   true
 }
 

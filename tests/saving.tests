@@ -38,10 +38,12 @@ const first_bytes =
     + "3016df300041611c0060d71d1402c15645823016df300041621c00c0ae3b2801c1027d41631c002086593c01c1411e02"
     + "1c00805d775002c02cc0"
 
-test "what the first release saved still reads back" {
+test "a history is still saved and read as the first release did it" {
   history = eventful_history()
   expect json.decode<History>(first_json) == history
   expect bytes.try_decode<History>(codec.from_hex(first_bytes) else panic("it's hex")) == history
+  expect json.encode(history) == first_json.replace("\n", "")
+  expect codec.hex(bytes.encode(history)) == first_bytes
 }
 
 test "any moment reads back" (at: Moment) {

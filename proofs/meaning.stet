@@ -1,0 +1,81 @@
+part of meaning
+
+proof fn same_levels(tree: Tree, at: Moment, events: [Event], levels: Int, item: Id, ancestor: Id) {
+  require matches(tree, at, events)
+  claim tree.reaches_in(levels, item, ancestor, at) == reaches_in(events, levels, item, ancestor)
+  decreases max(levels, 0)
+
+  if levels > 0 and place(events, item) is some(found) {
+    same_levels(tree, at, events, levels - 1, found.parent, ancestor)
+  }
+}
+
+pub proof fn same_reach(tree: Tree, at: Moment, events: [Event], item: Id, ancestor: Id) {
+  require matches(tree, at, events)
+  claim tree.reaches(item, ancestor, at) == reaches(events, item, ancestor)
+
+  unfold tree.reaches(item, ancestor, at)
+  unfold reaches(events, item, ancestor)
+  prove every levels: Levels {
+    tree.reaches_in(levels.count, item, ancestor, at)
+      == reaches_in(events, levels.count, item, ancestor)
+  } by {
+    same_levels(tree, at, events, levels.count, item, ancestor)
+  }
+}
+
+// From the date of its last event, a tree stays as the events leave it.
+pub proof fn matches_from(tree: Tree, events: [Event], at: Moment) {
+  require shows(tree, events), every event in events { event.at <= at }
+  claim matches(tree, at, events)
+
+  unfold shows(tree, events)
+  prove through(events, at) == events
+  prove matches(tree, at, through(events, at))
+}
+
+// Two trees differ only in the place of an event's item, from the event's date.
+pub spec fn differ_by(before: Tree, after: Tree, event: Event, target: Place?) -> Bool {
+  every item: Id, at: Moment {
+    after.place(item, at)
+      == if item == event.item and at >= event.at { target } else { before.place(item, at) }
+  }
+}
+
+pub proof fn shows_applied(before: Tree, after: Tree, events: [Event], event: Event) {
+  require shows(before, events), every earlier in events { earlier.at <= event.at }
+  require differ_by(before, after, event, changed(place(events, event.item), event.effect))
+  claim shows(after, events + [event])
+
+  unfold shows(before, events)
+  unfold shows(after, events + [event])
+  prove (events + [event])[..events.size] == events
+  prove every at: Moment { matches(after, at, through(events + [event], at)) } by {
+    prove matches(before, at, through(events, at))
+    if at >= event.at { matches_from(before, events, at) }
+  }
+}
+
+pub proof fn shows_undone(before: Tree, after: Tree, events: [Event], event: Event) {
+  require shows(before, events + [event]), every earlier in events { earlier.at <= event.at }
+  require differ_by(before, after, event, place(events, event.item))
+  claim shows(after, events)
+
+  unfold shows(before, events + [event])
+  unfold shows(after, events)
+  prove (events + [event])[..events.size] == events
+  prove every at: Moment { matches(after, at, through(events, at)) } by {
+    prove matches(before, at, through(events + [event], at))
+  }
+}
+
+pub proof fn same_places(a: Tree, b: Tree, events: [Event]) {
+  require shows(a, events), shows(b, events)
+  claim every at: Moment { a.agrees_with(b, at) }
+
+  unfold shows(a, events)
+  unfold shows(b, events)
+  prove every at: Moment { a.agrees_with(b, at) } by {
+    prove matches(a, at, through(events, at)) and matches(b, at, through(events, at))
+  }
+}
