@@ -7,12 +7,16 @@
 
 pub module
 
+part recording, proofs/recording
+
 import bytes { Bytes }
 import json { Json }
 import ./descendants
 import ./events
 import ./journal { Journal, events_of }
-import ./meaning { creates, has_ids_to, is_creation, is_new, is_orderly }
+import ./meaning {
+  allows, creates, has_ids_to, is_creation, is_new, is_orderly, is_possible, matches, through,
+}
 import ./path_text
 import ./period
 import ./spans
@@ -149,6 +153,19 @@ pub fn History.record(edit self, change: Change) -> Id fails Refusal { @record_a
 // Records all of these changes or none of them, and returns the item that each was made to. They
 // may be in any order, and those with the same moment apply in the order given.
 pub fn History.record_all(edit self, changes: [Change]) -> List<Id> fails Refusal {
+  spec before = events_of(old @journal.log)
+  spec order = date_order(changes)
+  spec sorted = in_order(changes, order)
+
+  // The changes are accepted exactly if they and all the old events are possible together. The
+  // history then has just those events, and so by Journal's claims, just their effects.
+  claim succeeds == can_record(before, sorted)
+  claim if succeeds { recorded(before, sorted) == events_of(@journal.log) }
+  claim if succeeds {
+    result.size == changes.size
+      and every n, position in order { is_subject(before, sorted, n, result[position]) }
+  }
+
   // Each change is stored once, however many items it affects.
   claim @journal.log.size == old @journal.log.size + if succeeds { changes.size } else { 0 }
 
@@ -300,6 +317,12 @@ fn date_order(changes: [Change]) -> List<Int> {
   List.filled_by(changes.size, i => i).sorted_by(i => changes[i].at)
 }
 
+spec fn in_order(changes: [Change], order: [Int]) -> [Change] {
+  require every position in order { 0 <= position < changes.size }
+
+  order.map(position => changes[position])
+}
+
 // Applies new changes and the events that were undone for them, in date order. An old event comes
 // before a new change with the same moment.
 fn merge(
@@ -308,6 +331,9 @@ fn merge(
   changes: [Change],
   later: [Event],
 ) -> List<Id> fails Refusal {
+  spec before = events_of(old journal.log) + later
+  spec sorted = in_order(changes, date_order(changes))
+
   proved require is_orderly(later)
     and every event in later { is_new(events_of(journal.log), event) }
   proved require every change in changes {
@@ -318,6 +344,14 @@ fn merge(
     and has_ids_to(later, created_count)
   proved require created_count
     == events_of(journal.log).count(is_creation) + later.count(is_creation)
+
+  claim succeeds == can_record(before, sorted)
+  claim if succeeds { recorded(before, sorted) == events_of(journal.log) }
+  claim if succeeds {
+    result.size == changes.size and every n, position in date_order(changes) {
+      is_subject(before, sorted, n, result[position])
+    }
+  }
 
   claim events_of(old journal.log).is_prefix_of(events_of(journal.log))
   claim if succeeds {
@@ -336,6 +370,9 @@ fn merge(
   order = date_order(changes)
   for done, position in order {
     invariant 0 <= redone <= later.size and journal.log.size == old journal.log.size + done + redone
+    invariant recorded(before, sorted[..done]) == events_of(journal.log) + later[redone..]
+    invariant items.size == changes.size
+      and every n in 0..done { is_subject(before, sorted, n, items[order[n]]) }
     invariant events_of(old journal.log).is_prefix_of(events_of(journal.log))
     invariant every j in redone..later.size { is_new(events_of(journal.log), later[j]) }
     invariant every j in done..order.size {
@@ -353,13 +390,28 @@ fn merge(
 
     change = changes[position]
     due = redone + later[redone..].partition_point(event => event.at <= change.at)
+    spec past = events_of(journal.log) + later[redone..due]
+    prove recorded(before, sorted[..done]) == past + later[due..]
+    proof if not is_possible(past) { stays_wrong(before, sorted, done, past) }
     reapply_all(edit journal, later[redone..due])
     redone = due
+    proof goes_between(before, sorted, done, past, later[due..], Id(created_count + 1))
+    spec made = event_meant(past, change, Id(created_count + 1))
+    proof if made is some(event) {
+      if not allows(past, event) {
+        prove (past + [event])[..past.size] == past
+        stays_wrong(before, sorted, done + 1, past + [event])
+      }
+    } else {
+      stays_wrong(before, sorted, done + 1, [])
+    }
+
     items[position] = append(edit journal, edit created_count, change) catch reason {
       fail Refusal { subject: :change(change), reason }
     }
   }
 
+  prove sorted[..changes.size] == sorted
   reapply_all(edit journal, later[redone..])
   items
 }
@@ -368,7 +420,15 @@ fn append(edit journal: Journal, edit created_count: Size, change: Change) -> Id
   proved require every event in events_of(journal.log) { event.at <= change.at }
   proved require has_ids_to(events_of(journal.log), created_count)
 
-  event = event_for(journal.tree, created_count, change)
+  spec past = events_of(old journal.log)
+  spec made = event_meant(past, change, Id(old created_count + 1))
+
+  claim succeeds == (made is some(event) and allows(past, event))
+  claim if succeeds {
+    made is some(event) and events_of(journal.log) == past + [event] and result == event.item
+  }
+
+  event = event_for(journal, Id(created_count + 1), change)
   journal.append(event)
   if event.effect is :created(_) { created_count += 1 }
   event.item
@@ -379,6 +439,7 @@ fn reapply_all(edit journal: Journal, later: [Event]) fails Refusal {
     and every event in later { is_new(events_of(journal.log), event) }
 
   claim events_of(old journal.log).is_prefix_of(events_of(journal.log))
+  claim succeeds == is_possible(events_of(old journal.log) + later)
   claim if succeeds { events_of(journal.log) == events_of(old journal.log) + later }
   claim every at: Moment {
     if later.all(event => at < event.at) { journal.tree.agrees_with(old journal.tree, at) }
@@ -387,6 +448,11 @@ fn reapply_all(edit journal: Journal, later: [Event]) fails Refusal {
   for done, event in later {
     invariant events_of(journal.log) == events_of(old journal.log) + later[..done]
 
+    prove (events_of(journal.log) + [event])[..journal.log.size] == events_of(journal.log)
+    proof meaning.starts_possible(
+      events_of(journal.log) + [event],
+      events_of(old journal.log) + later,
+    )
     reapply(edit journal, event)
   }
 }
@@ -398,19 +464,47 @@ fn reapply(edit journal: Journal, event: Event) fails Refusal {
 }
 
 // Looks up the items that a change's paths name.
-fn event_for(tree: Tree, created_count: Size, change: Change) -> Event fails Reason {
+fn event_for(journal: Journal, new_id: Id, change: Change) -> Event fails Reason {
+  spec past = events_of(journal.log)
+
+  proved require every event in past { event.at <= change.at }
+
+  claim succeeds == (event_meant(past, change, new_id) is not none)
+  claim if succeeds { event_meant(past, change, new_id) == result }
+
+  proof unfold event_meant(past, change, new_id)
   at = change.at
   var names = path_text.parse(change.path)
   effect: Effect = match change.action {
     :create => {
       name = names.pop() else fail :is_root
-      parent = tree.resolve(names, at) else fail :no_such_parent
-      return Event { at, item: Id(created_count + 1), effect: :created(Place { parent, name }) }
+      prove names == path_text.parse(change.path)[..names.size]
+      parent = look_up(journal, names, at) else fail :no_such_parent
+      return Event { at, item: new_id, effect: :created(Place { parent, name }) }
     }
     :rename(name) => :renamed(name)
-    :move(parent) => :moved(tree.resolve(path_text.parse(parent), at) else fail :no_such_parent)
+    :move(parent) => :moved(look_up(journal, path_text.parse(parent), at) else fail :no_such_parent)
     :remove => :removed
   }
 
-  Event { at, item: tree.resolve(names, at) else fail :no_such_item, effect }
+  Event { at, item: look_up(journal, names, at) else fail :no_such_item, effect }
+}
+
+fn look_up(journal: Journal, names: [Text], at: Moment) -> Id? {
+  proved require every event in events_of(journal.log) { event.at <= at }
+
+  claim result == named(events_of(journal.log), names)
+
+  proof {
+    meaning.matches_from(journal.tree, events_of(journal.log), at)
+    same_names(journal.tree, at, events_of(journal.log), names)
+  }
+
+  found = journal.tree.resolve(names, at)
+  prove if found is some(item) { journal.tree.has_path(item, names, at) }
+  prove if named(events_of(journal.log), names) is some(item) {
+    journal.tree.has_path(item, names, at)
+  }
+
+  found
 }

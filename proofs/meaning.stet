@@ -79,3 +79,51 @@ pub proof fn same_places(a: Tree, b: Tree, events: [Event]) {
     prove matches(a, at, through(events, at)) and matches(b, at, through(events, at))
   }
 }
+
+pub proof fn through_keeps(past: [Event], events: [Event], at: Moment) {
+  require past.is_prefix_of(events), every event in past { event.at <= at }
+  claim past.is_prefix_of(through(events, at))
+  decreases events.size
+
+  if events.size > past.size { through_keeps(past, events[..events.size - 1], at) }
+}
+
+pub proof fn through_stops(past: [Event], later: [Event], at: Moment) {
+  require every event in past { event.at <= at }, every event in later { event.at > at }
+  claim through(past + later, at) == past
+  decreases later.size
+
+  if later.size > 0 {
+    prove (past + later)[..past.size + later.size - 1] == past + later[..later.size - 1]
+    through_stops(past, later[..later.size - 1], at)
+  }
+}
+
+pub proof fn starts_possible(past: [Event], events: [Event]) {
+  require past.is_prefix_of(events)
+  claim if is_possible(events) { is_possible(past) }
+  decreases events.size
+
+  if events.size > past.size { starts_possible(past, events[..events.size - 1]) }
+}
+
+// Every item that has a place or an event was created.
+pub proof fn all_created(events: [Event]) {
+  require is_possible(events)
+  claim every event in events { creates(events, event.item) }
+  claim every item: Id {
+    if place(events, item) is not none { creates(events, item) }
+  }
+
+  decreases events.size
+
+  if events.last() is some(last) {
+    earlier = events[..events.size - 1]
+    all_created(earlier)
+    unfold allows(earlier, last)
+    unfold reaches(earlier, last.item, root)
+    prove every item: Id {
+      if creates(earlier, item) { creates(events, item) }
+    }
+  }
+}

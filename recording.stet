@@ -1,0 +1,67 @@
+// What recording a change means, in terms of the events alone. None of it is ever run.
+
+part of pathtime
+
+// The item that the events leave at this path.
+spec fn named(events: [Event], names: [Text]) -> Id? {
+  name = names.last() else return root
+  wanted = Place { parent: try named(events, names[..names.size - 1]), name }
+  events.first_where(event => meaning.place(events, event.item) == wanted)?.item
+}
+
+// The event that a change stands for, if it comes just after `past`. It's none if one of the
+// change's paths names nothing.
+spec fn event_meant(past: [Event], change: Change, new_id: Id) -> Event? {
+  opaque
+
+  claim if result is some(event) {
+    event.at == change.at
+      and is_creation(event) == (change.action is :create)
+      and (event.item == new_id or not is_creation(event))
+  }
+
+  names = path_text.parse(change.path)
+  effect: Effect = match change.action {
+    :create => {
+      name = try names.last()
+      parent = try named(past, names[..names.size - 1])
+      return Event { at: change.at, item: new_id, effect: :created(Place { parent, name }) }
+    }
+    :rename(name) => :renamed(name)
+    :move(parent) => :moved(try named(past, path_text.parse(parent)))
+    :remove => :removed
+  }
+
+  Event { at: change.at, item: try named(past, names), effect }
+}
+
+// The event that a change adds to a history, whose later events don't affect its paths.
+spec fn added(events: [Event], change: Change) -> Event? {
+  event_meant(through(events, change.at), change, Id(try Int.of(events.count(is_creation) + 1)))
+}
+
+// Puts an event after all those with the same date or an earlier one.
+spec fn inserted(events: [Event], event: Event) -> [Event] {
+  past = through(events, event.at)
+  past + [event] + events[past.size..]
+}
+
+// The events after adding each change in turn. They may not be possible.
+spec fn recorded(events: [Event], changes: [Change]) -> [Event]? {
+  change = changes.last() else return events
+  before = try recorded(events, changes[..changes.size - 1])
+  inserted(before, try added(before, change))
+}
+
+spec fn can_record(events: [Event], changes: [Change]) -> Bool {
+  recorded(events, changes) is some(all) and is_possible(all)
+}
+
+// Whether `item` is the one that `changes[n]` is made to.
+spec fn is_subject(events: [Event], changes: [Change], n: Int, item: Id) -> Bool {
+  opaque
+
+  0 <= n < changes.size
+    and recorded(events, changes[..n]) is some(before)
+    and added(before, changes[n])?.item == item
+}
