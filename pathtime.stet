@@ -99,18 +99,34 @@ pub History is StandIn {
   }
 }
 
-pub fn History.new() -> History { History { journal: Journal.new(), created_count: 0 } }
+pub fn History.new() -> History {
+  claim result.journal.log.is_empty()
+
+  History { journal: Journal.new(), created_count: 0 }
+}
 
 // Rebuilds a history from what `events` returned, with the same ids.
 pub fn History.from_events(saved: [Event]) -> History fails Refusal {
+  spec by_date = saved.sorted_by(event => event.at)
+
+  claim succeeds == (is_possible(by_date) and has_ids_to(by_date, saved.count(is_creation)))
+  claim if succeeds { events_of(result.journal.log) == by_date }
+  claim if is_possible(saved) and has_ids_to(saved, saved.count(is_creation)) {
+    succeeds and events_of(result.journal.log) == saved
+  }
+
   created_count = saved.count(event => event.effect is :created(_))
   sorted = saved.sorted_by(event => event.at)
+  proof stable_sorts_agree(sorted, by_date, saved, (a, b) => a.at < b.at)
+  prove if is_orderly(saved) { sorted == saved }
   var rebuilt = Journal.new(), created = Set<Id>()
   for done, event in sorted {
     invariant events_of(rebuilt.log) == sorted[..done]
     invariant has_ids_to(sorted[..done], created_count)
     invariant every item: Id { created.has(item) == creates(sorted[..done], item) }
 
+    prove sorted[..done + 1][..done] == sorted[..done]
+    proof meaning.starts_possible(sorted[..done + 1], sorted)
     if event.effect is :created(_) {
       // An id that was used twice, now or by a later `create`, would join two items' histories.
       if created.has(event.item) or not 1 <= Int(event.item) <= created_count {
@@ -166,6 +182,15 @@ pub fn History.record_all(edit self, changes: [Change]) -> List<Id> fails Refusa
       and every n, position in order { is_subject(before, sorted, n, result[position]) }
   }
 
+  // A reused name never joins two items' histories: each creation gets an id that no item has had.
+  claim every i, change in changes {
+    if succeeds and change.action is :create {
+      (old self).has_never_had(result[i]) and every j in 0..i {
+        not (changes[j].action is :create and result[j] == result[i])
+      }
+    }
+  }
+
   // Each change is stored once, however many items it affects.
   claim @journal.log.size == old @journal.log.size + if succeeds { changes.size } else { 0 }
 
@@ -179,6 +204,7 @@ pub fn History.record_all(edit self, changes: [Change]) -> List<Id> fails Refusa
   // A refusal leaves the history as it was.
   claim if fails { @is_same_as(old self) }
 
+  proof unused_ids(self)
   start = changes.min_by(change => change.at)?.at else return []
   kept = (@journal.log.find_last_where(step => step.event.at <= start) else -1) + 1
   later = @journal.rewind_to(kept)
@@ -196,6 +222,12 @@ pub fn History.record_all(edit self, changes: [Change]) -> List<Id> fails Refusa
   }
 }
 
+// Whether an id is unknown to the history: it has no event, and no path at any moment.
+spec fn History.has_never_had(self, item: Id) -> Bool {
+  (every event in events_of(@journal.log) { event.item != item })
+    and every at: Moment, names: List<Text> { not @journal.tree.has_path(item, names, at) }
+}
+
 // Whether two histories have the same events and the same next id, and put each item in the same
 // place at every moment.
 spec fn History.is_same_as(self, other: History) -> Bool {
@@ -205,7 +237,14 @@ spec fn History.is_same_as(self, other: History) -> Bool {
 }
 
 // Returns what has been recorded, in date order, with one event for each change.
-pub fn History.events(self) -> List<Event> { @journal.events() }
+pub fn History.events(self) -> List<Event> {
+  claim result == events_of(@journal.log)
+
+  // They could have happened, and no two creations have the same id.
+  claim is_possible(result) and is_orderly(result)
+
+  @journal.events()
+}
 
 // Returns the item that a path named at that moment.
 pub fn History.resolve(self, path: Str, at: Moment) -> Id? {
@@ -353,6 +392,14 @@ fn merge(
     }
   }
 
+  claim every i, change in changes {
+    if succeeds and change.action is :create {
+      Int(result[i]) > old created_count and every j in 0..i {
+        not (changes[j].action is :create and result[j] == result[i])
+      }
+    }
+  }
+
   claim events_of(old journal.log).is_prefix_of(events_of(journal.log))
   claim if succeeds {
     journal.log.size == old journal.log.size + changes.size + later.size
@@ -370,6 +417,15 @@ fn merge(
   order = date_order(changes)
   for done, position in order {
     invariant 0 <= redone <= later.size and journal.log.size == old journal.log.size + done + redone
+    invariant items.size == changes.size and created_count >= old created_count
+    invariant every n in 0..done {
+      if changes[order[n]].action is :create {
+        old created_count < Int(items[order[n]]) <= created_count and every m in 0..n {
+          not (changes[order[m]].action is :create and items[order[m]] == items[order[n]])
+        }
+      }
+    }
+
     invariant recorded(before, sorted[..done]) == events_of(journal.log) + later[redone..]
     invariant items.size == changes.size
       and every n in 0..done { is_subject(before, sorted, n, items[order[n]]) }

@@ -127,3 +127,22 @@ pub proof fn all_created(events: [Event]) {
     }
   }
 }
+
+// What's known of the events up to a moment.
+pub proof fn split_at(events: [Event], at: Moment) {
+  require is_possible(events)
+  claim through(events, at).is_prefix_of(events) and is_possible(through(events, at))
+  claim every i, event in events { (i < through(events, at).size) == (event.at <= at) }
+  decreases events.size
+
+  if events.size > 0 { split_at(events[..events.size - 1], at) }
+}
+
+pub proof fn seen_at(tree: Tree, events: [Event], at: Moment) {
+  require shows(tree, events), is_possible(events)
+  claim matches(tree, at, through(events, at))
+  claim through(events, at).is_prefix_of(events) and is_possible(through(events, at))
+
+  unfold shows(tree, events)
+  split_at(events, at)
+}

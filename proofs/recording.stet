@@ -75,3 +75,32 @@ proof fn stays_wrong(events: [Event], changes: [Change], n: Int, past: [Event]) 
     if recorded(events, changes) is some(all) { meaning.starts_possible(past, all) }
   }
 }
+
+proof fn unused_ids(history: History) {
+  claim every item: Id {
+    if Int(item) > history.created_count { history.has_never_had(item) }
+  }
+
+  all = events_of(history.journal.log)
+  meaning.all_created(all)
+  prove every item: Id, at: Moment {
+    if Int(item) > history.created_count { history.journal.tree.place(item, at) is none }
+  } by {
+    meaning.seen_at(history.journal.tree, all, at)
+    meaning.all_created(through(all, at))
+  }
+}
+
+// A history that's saved is always read back, with the same events, places and next id. Nothing
+// calls this. It's here for its claim.
+fn saved_and_read(history: History) -> History? {
+  claim result is some(copied) and copied.is_same_as(history)
+
+  copied = try History.from_stand_in(history.stand_in())
+  proof meaning.same_places(
+    copied.journal.tree,
+    history.journal.tree,
+    events_of(history.journal.log),
+  )
+  copied
+}
