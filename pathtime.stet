@@ -145,26 +145,74 @@ pub fn History.from_events(saved: [Event]) -> History fails Refusal {
 // Creates an item, whose parent has to exist. It's a new item even if its path has been used
 // before.
 pub fn History.create(edit self, at: Moment, path: Str) -> Id fails Refusal {
+  spec change = Change { at, path, action: :create }
+
+  claim @follows_from(old self, change, succeeds)
+  claim if succeeds {
+    takes_effect(old @journal.tree, @journal.tree, change, result)
+      and (old self).has_never_had(result)
+  }
+
   @record(Change { at, path, action: :create })
 }
 
 pub fn History.rename(edit self, at: Moment, path: Str, new_name: Str) fails Refusal {
+  spec change = Change { at, path, action: :rename(new_name) }
+
+  claim @follows_from(old self, change, succeeds)
+  claim if succeeds {
+    any item: Id { takes_effect(old @journal.tree, @journal.tree, change, item) }
+  }
+
   _ = @record(Change { at, path, action: :rename(new_name) })
 }
 
 // Moves an item, with everything under it, into the item whose path is `new_parent`.
 pub fn History.move(edit self, at: Moment, path: Str, new_parent: Str) fails Refusal {
+  spec change = Change { at, path, action: :move(new_parent) }
+
+  claim @follows_from(old self, change, succeeds)
+  claim if succeeds {
+    any item: Id { takes_effect(old @journal.tree, @journal.tree, change, item) }
+  }
+
   _ = @record(Change { at, path, action: :move(new_parent) })
 }
 
 // Removes an item, and everything that's under it at that moment.
 pub fn History.remove(edit self, at: Moment, path: Str) fails Refusal {
+  spec change = Change { at, path, action: :remove }
+
+  claim @follows_from(old self, change, succeeds)
+  claim if succeeds {
+    any item: Id { takes_effect(old @journal.tree, @journal.tree, change, item) }
+  }
+
   _ = @record(Change { at, path, action: :remove })
 }
 
 // Records a change, and returns the item that it was made to. If it's backdated, every later change
 // is checked again, so use `record_all` for many that are out of order.
-pub fn History.record(edit self, change: Change) -> Id fails Refusal { @record_all([change])[0] }
+pub fn History.record(edit self, change: Change) -> Id fails Refusal {
+  claim @follows_from(old self, change, succeeds)
+  claim if succeeds {
+    takes_effect(old @journal.tree, @journal.tree, change, result)
+  }
+
+  claim if succeeds and change.action is :create { (old self).has_never_had(result) }
+
+  spec before = events_of(@journal.log)
+  prove in_order([change], date_order([change])) == [change]
+  prove [change][..0] == []
+  item = @record_all([change])[0]
+  proof if added(before, change) is some(event) {
+    unfold is_subject(before, [change], 0, item)
+    prove event.item == item
+    change_takes_effect(old @journal, @journal, change, event)
+  }
+
+  item
+}
 
 // Records all of these changes or none of them, and returns the item that each was made to. They
 // may be in any order, and those with the same moment apply in the order given.

@@ -65,3 +65,53 @@ spec fn is_subject(events: [Event], changes: [Change], n: Int, item: Id) -> Bool
     and recorded(events, changes[..n]) is some(before)
     and added(before, changes[n])?.item == item
 }
+
+// Whether a call that `was_accepted` or refused did all that it should with one change.
+spec fn History.follows_from(self, before: History, change: Change, was_accepted: Bool) -> Bool {
+  earlier = events_of(before.journal.log)
+  event = added(earlier, change) else return not was_accepted and @is_same_as(before)
+  if not is_possible(inserted(earlier, event)) { return not was_accepted and @is_same_as(before) }
+  was_accepted and events_of(@journal.log) == inserted(earlier, event)
+}
+
+// Whether, from one tree to the other, the item at `from` has gone to `to` with all that's under
+// it, and every other item has kept its path. If `to` is none, they have no paths any more.
+spec fn is_relocation(before: Tree, after: Tree, at: Moment, from: [Text], to: [Text]?) -> Bool {
+  opaque
+
+  (any item: Id { before.has_path(item, from, at) }) and every item: Id, names: List<Text> {
+    if before.has_path(item, names, at) {
+      if not from.is_prefix_of(names) {
+        after.has_path(item, names, at)
+      } else if to is some(top) {
+        after.has_path(item, top + names[from.size..], at)
+      } else {
+        every other: List<Text> { not after.has_path(item, other, at) }
+      }
+    }
+  }
+}
+
+// Whether every item that had a path has kept it.
+spec fn keeps_paths(before: Tree, after: Tree, at: Moment) -> Bool {
+  opaque
+
+  every item: Id, names: List<Text> {
+    if before.has_path(item, names, at) { after.has_path(item, names, at) }
+  }
+}
+
+// What a change to `item` does to the paths at its own moment. This doesn't go by the events, so it
+// also checks the definitions above.
+spec fn takes_effect(before: Tree, after: Tree, change: Change, item: Id) -> Bool {
+  (at, names) = (change.at, path_text.parse(change.path))
+  name = names.last() else return false
+  to: [Text]? = match change.action {
+    :create => return after.has_path(item, names, at) and keeps_paths(before, after, at)
+    :rename(new_name) => names[..names.size - 1] + [new_name]
+    :move(parent) => path_text.parse(parent) + [name]
+    :remove => none
+  }
+
+  before.has_path(item, names, at) and is_relocation(before, after, at, names, to)
+}

@@ -104,3 +104,125 @@ fn saved_and_read(history: History) -> History? {
   )
   copied
 }
+
+proof fn relocates(before: Tree, after: Tree, moved: Id, from: [Text], to: [Text]?, at: Moment) {
+  require tree.differ_in(before, after, moved, at), before.has_path(moved, from, at), moved != root
+  require if to is some(top) {
+    after.has_path(moved, top, at)
+  } else {
+    after.place(moved, at) is none
+  }
+
+  claim is_relocation(before, after, at, from, to)
+
+  unfold is_relocation(before, after, at, from, to)
+  prove every item: Id, names: List<Text> {
+    if before.has_path(item, names, at) {
+      if not from.is_prefix_of(names) {
+        after.has_path(item, names, at)
+      } else if to is some(top) {
+        after.has_path(item, top + names[from.size..], at)
+      } else {
+        every other: List<Text> { not after.has_path(item, other, at) }
+      }
+    }
+  } by {
+    tree.prefix_reaches(before, item, names, moved, from, at)
+    if not from.is_prefix_of(names) {
+      tree.stays_behind(before, after, moved, item, names, at)
+    } else if to is some(top) {
+      tree.goes_along(before, after, moved, from, top, item, names, at)
+    } else {
+      prove every other: List<Text> { not after.has_path(item, other, at) } by {
+        tree.goes_with_it(before, after, moved, item, other, at)
+      }
+    }
+  }
+}
+
+proof fn adds_only(before: Tree, after: Tree, created: Id, at: Moment) {
+  require tree.differ_in(before, after, created, at),
+    created != root,
+    before.place(created, at) is none
+  claim keeps_paths(before, after, at)
+
+  unfold keeps_paths(before, after, at)
+  prove every item: Id, names: List<Text> {
+    if before.has_path(item, names, at) { after.has_path(item, names, at) }
+  } by {
+    tree.ancestors_are_placed(before, item, names, created, at)
+    tree.stays_behind(before, after, created, item, names, at)
+  }
+}
+
+// An item that's put in a parent, and not inside itself, has that parent's path and then its name.
+proof fn lands(before: Tree, after: Tree, moved: Id, target: Place, above: [Text], at: Moment) {
+  require tree.differ_in(before, after, moved, at), after.place(moved, at) == target
+  require before.has_path(target.parent, above, at), not before.reaches(target.parent, moved, at)
+  claim after.has_path(moved, above + [target.name], at)
+
+  tree.stays_behind(before, after, moved, target.parent, above, at)
+  prove (above + [target.name])[..above.size] == above
+}
+
+proof fn event_takes_effect(
+  before: Tree,
+  after: Tree,
+  past: [Event],
+  change: Change,
+  event: Event,
+  new_id: Id,
+) {
+  require event_meant(past, change, new_id) == event, is_possible(past + [event])
+  require matches(before, change.at, past), matches(after, change.at, past + [event])
+  require path_text.parse(change.path) returns _
+  require if change.action is :move(parent) { path_text.parse(parent) returns _ }
+  claim takes_effect(before, after, change, event.item)
+
+  (at, item, names) = (change.at, event.item, path_text.parse(change.path))
+  prove (past + [event])[..past.size] == past
+  unfold event_meant(past, change, new_id)
+  unfold allows(past, event)
+  prove tree.differ_in(before, after, item, at)
+  prove after.place(item, at) == meaning.changed(before.place(item, at), event.effect)
+  same_names(before, at, past, names)
+  prove names.size > 0
+  above = names[..names.size - 1]
+  name = names[names.size - 1]
+  if change.action is not :create { prove before.has_path(item, names, at) }
+  if after.place(item, at) is some(target) {
+    meaning.same_reach(before, at, past, target.parent, item)
+    if change.action is :create {
+      meaning.all_created(past)
+      same_names(before, at, past, above)
+      lands(before, after, item, target, above, at)
+      prove above + [name] == names
+      adds_only(before, after, item, at)
+    } else if change.action is :move(parent) {
+      same_names(before, at, past, path_text.parse(parent))
+      lands(before, after, item, target, path_text.parse(parent), at)
+      relocates(before, after, item, names, path_text.parse(parent) + [name], at)
+    } else if change.action is :rename(new_name) {
+      lands(before, after, item, target, above, at)
+      relocates(before, after, item, names, above + [new_name], at)
+    }
+  } else {
+    relocates(before, after, item, names, none, at)
+  }
+}
+
+proof fn change_takes_effect(before: Journal, after: Journal, change: Change, event: Event) {
+  require added(events_of(before.log), change) == event
+  require events_of(after.log) == inserted(events_of(before.log), event)
+  require path_text.parse(change.path) returns _
+  require if change.action is :move(parent) { path_text.parse(parent) returns _ }
+  claim takes_effect(before.tree, after.tree, change, event.item)
+
+  all = events_of(before.log)
+  past = through(all, change.at)
+  meaning.split_at(all, change.at)
+  meaning.seen_at(before.tree, all, change.at)
+  meaning.seen_at(after.tree, events_of(after.log), change.at)
+  meaning.through_stops(past + [event], all[past.size..], change.at)
+  event_takes_effect(before.tree, after.tree, past, change, event, Id(all.count(is_creation) + 1))
+}

@@ -43,3 +43,127 @@ pub proof fn climb(tree: Tree, item: Id, ancestor: Id, at: Moment) {
     }
   }
 }
+
+// Whether only `moved` has a different place in the two trees, at that moment.
+pub spec fn differ_in(a: Tree, b: Tree, moved: Id, at: Moment) -> Bool {
+  every item: Id { item == moved or a.place(item, at) == b.place(item, at) }
+}
+
+pub proof fn one_path(tree: Tree, item: Id, a: [Text], b: [Text], at: Moment) {
+  require tree.has_path(item, a, at), tree.has_path(item, b, at)
+  claim a == b
+  decreases a.size
+
+  if a.size > 0 and b.size > 0 and tree.place(item, at) is some(place) {
+    one_path(tree, place.parent, a[..a.size - 1], b[..b.size - 1], at)
+  }
+}
+
+proof fn one_item(tree: Tree, a: Id, b: Id, names: [Text], at: Moment) {
+  require tree.has_path(a, names, at), tree.has_path(b, names, at)
+  claim a == b
+  decreases names.size
+
+  if names.size > 0 and tree.place(a, at) is some(of_a) and tree.place(b, at) is some(of_b) {
+    one_item(tree, of_a.parent, of_b.parent, names[..names.size - 1], at)
+  }
+}
+
+// An item's ancestors are the items whose paths its own starts with.
+pub proof fn prefix_reaches(
+  tree: Tree,
+  item: Id,
+  names: [Text],
+  top: Id,
+  from: [Text],
+  at: Moment,
+) {
+  require tree.has_path(item, names, at), tree.has_path(top, from, at)
+  claim tree.reaches(item, top, at) == from.is_prefix_of(names)
+  decreases names.size
+
+  climb(tree, item, top, at)
+  if item == top { one_path(tree, item, names, from, at) }
+  if names == from { one_item(tree, item, top, names, at) }
+  if names.size > 0 and tree.place(item, at) is some(place) {
+    prefix_reaches(tree, place.parent, names[..names.size - 1], top, from, at)
+  }
+}
+
+// An item with a path has no ancestor that's out of the tree.
+pub proof fn ancestors_are_placed(tree: Tree, item: Id, names: [Text], top: Id, at: Moment) {
+  require tree.has_path(item, names, at), top != root, tree.place(top, at) is none
+  claim not tree.reaches(item, top, at)
+  decreases names.size
+
+  climb(tree, item, top, at)
+  if names.size > 0 and tree.place(item, at) is some(place) {
+    ancestors_are_placed(tree, place.parent, names[..names.size - 1], top, at)
+  }
+}
+
+pub proof fn stays_behind(
+  before: Tree,
+  after: Tree,
+  moved: Id,
+  item: Id,
+  names: [Text],
+  at: Moment,
+) {
+  require differ_in(before, after, moved, at), not before.reaches(item, moved, at)
+  claim after.has_path(item, names, at) == before.has_path(item, names, at)
+  decreases names.size
+
+  climb(before, item, moved, at)
+  if names.size > 0 and before.place(item, at) is some(place) {
+    stays_behind(before, after, moved, place.parent, names[..names.size - 1], at)
+  }
+}
+
+pub proof fn goes_along(
+  before: Tree,
+  after: Tree,
+  moved: Id,
+  from: [Text],
+  to: [Text],
+  item: Id,
+  names: [Text],
+  at: Moment,
+) {
+  require differ_in(before, after, moved, at),
+    before.has_path(moved, from, at),
+    after.has_path(moved, to, at)
+  require before.has_path(item, names, at), from.is_prefix_of(names)
+  claim after.has_path(item, to + names[from.size..], at)
+  decreases names.size
+
+  if names.size == from.size {
+    prove names == from and to + names[from.size..] == to
+    one_item(before, item, moved, from, at)
+  } else if before.place(item, at) is some(place) {
+    if item == moved { one_path(before, item, names, from, at) }
+    above = names[..names.size - 1]
+    goes_along(before, after, moved, from, to, place.parent, above, at)
+    moved_names = to + names[from.size..]
+    prove moved_names[..moved_names.size - 1] == to + above[from.size..]
+  }
+}
+
+pub proof fn goes_with_it(
+  before: Tree,
+  after: Tree,
+  removed: Id,
+  item: Id,
+  names: [Text],
+  at: Moment,
+) {
+  require differ_in(before, after, removed, at), removed != root, after.place(removed, at) is none
+  require before.reaches(item, removed, at)
+  claim not after.has_path(item, names, at)
+  decreases names.size
+
+  climb(before, item, removed, at)
+  if names.size > 0 and before.place(item, at) is some(place) and item != removed {
+    goes_with_it(before, after, removed, place.parent, names[..names.size - 1], at)
+  }
+}
