@@ -1,10 +1,11 @@
 // What a list of events means, worked out from the events alone. The claims hold the tree to this.
 // None of it is ever run.
 
-part proofs/meaning
+part proofs/meaning, proofs/lifetimes
 
 import ./events { Effect, Event }
 import ./path_text { is_name }
+import ./period { is_before }
 import ./tree { Id, Levels, Place, Tree, root }
 
 // The events that have happened by `at`, of a list that's in date order.
@@ -107,4 +108,26 @@ pub spec fn shows(tree: Tree, events: [Event]) -> Bool {
   opaque
 
   every at: Moment { matches(tree, at, through(events, at)) }
+}
+
+pub spec fn created_at(events: [Event], item: Id) -> Moment? {
+  last = try events.last()
+  if is_creation(last) and last.item == item { return last.at }
+  created_at(events[..events.size - 1], item)
+}
+
+// The date of the first removal of the item, or of anything that was above it at the time.
+pub spec fn removed_at(events: [Event], item: Id) -> Moment? {
+  last = try events.last()
+  earlier = events[..events.size - 1]
+  if removed_at(earlier, item) is some(at) { return at }
+  if last.effect is :removed and reaches(earlier, item, last.item) { last.at } else { none }
+}
+
+// Whether a moment is between the item's creation and its removal.
+pub spec fn lives(events: [Event], item: Id, at: Moment) -> Bool {
+  item == root
+    or (created_at(events, item) is some(from)
+      and from <= at
+      and is_before(at, removed_at(events, item)))
 }

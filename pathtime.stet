@@ -310,9 +310,13 @@ pub fn History.path_at(self, item: Id, at: Moment) -> Text? {
     if @journal.tree.has_path(item, names, at) { result == path_text.format(names) }
   }
 
+  // An item has a path from its creation to its removal, and never again.
+  claim (result is not none) == @lives(item, at)
+
   // The path leads back to this item, so it's never reported for another.
   claim if result is some(path) { @resolve(path, at) == item }
 
+  proof meaning.lifetime_shown(@journal.tree, events_of(@journal.log), item)
   names = try @journal.tree.locate(item, at).names
   proof path_text.reads_back(names)
   path_text.format(names)
@@ -348,6 +352,9 @@ pub fn History.follow(self, path: Str, cited: Moment, now: Moment) -> Followed? 
 pub fn History.paths(self, item: Id) -> List<Span> {
   claim every i in 1..result.size { result[i - 1].period.until == result[i].period.from }
 
+  // The spans cover the time from the item's creation to its removal, and no other.
+  claim every at: Moment { result.any(span => span.period.has(at)) == @lives(item, at) }
+
   // No moment is in two spans.
   claim every j in 0..result.size {
     every i in 0..j {
@@ -366,13 +373,17 @@ pub fn History.paths(self, item: Id) -> List<Span> {
     if @path_at(item, at) is not none { result.any(span => span.period.has(at)) }
   }
 
-  spans.of(@journal.tree, item)
-    .map(span => Span { path: path_text.format(span.names), period: span.period })
+  @spans_of(item).map(span => Span { path: path_text.format(span.names), period: span.period })
 }
 
 // Returns the time from an item's creation to its removal, or none if it never existed.
 pub fn History.lifetime(self, item: Id) -> Period? {
-  found = spans.of(@journal.tree, item)
+  claim every at: Moment {
+    (result is some(period) and period.has(at)) == @lives(item, at)
+  }
+
+  found = @spans_of(item)
+  proof spans.chain_covers(found)
   Period { from: (try found.first()).period.from, until: (try found.last()).period.until }
 }
 
@@ -383,8 +394,19 @@ pub fn History.under(self, ancestor: Id, period: Period) -> List<Descendant> {
   descendants.of(@journal.tree, ancestor, while_alive)
 }
 
+// Whether a moment is between the dates of the item's creation and its removal, going by the
+// events.
+spec fn History.lives(self, item: Id, at: Moment) -> Bool {
+  meaning.lives(events_of(@journal.log), item, at)
+}
+
+fn History.spans_of(self, item: Id) -> List<spans.Span> {
+  proof meaning.lifetime_shown(@journal.tree, events_of(@journal.log), item)
+  spans.of(@journal.tree, item)
+}
+
 fn History.removal(self, item: Id) -> Removal? {
-  found = spans.of(@journal.tree, item)
+  found = @spans_of(item)
   last = try found.last()
   Removal { at: try last.period.until, last_path: path_text.format(last.names) }
 }

@@ -1,14 +1,20 @@
 // Every path that an item has had.
 
 import ./period { Period, earliest, is_before }
-import ./tree { Id, Tree }
+import ./tree { Id, Tree, root }
 
 pub data Span { names: List<Text>, period: Period }
 
 // Returns an item's paths, oldest first. It skips from each change of the item, or of one of its
 // ancestors at the time, to the next.
 pub fn of(tree: Tree, item: Id) -> List<Span> {
+  proved require never_comes_back(tree, item)
+
   claim is_chain(result)
+  claim every at: Moment {
+    result.any(span => span.period.has(at)) == tree.reaches(item, root, at)
+  }
+
   claim are_true(tree, item, result)
   claim every at: Moment, names: List<Text> {
     if tree.has_path(item, names, at) { result.any(span => span.period.has(at)) }
@@ -24,6 +30,20 @@ pub fn of(tree: Tree, item: Id) -> List<Span> {
       }
     }
 
+    invariant every at: Moment {
+      found.any(span => span.period.has(at))
+        == (is_before(at, next) and tree.reaches(item, root, at))
+    }
+
+    invariant if found.last() is some(last) {
+      tree.reaches(item, root, last.period.from)
+        and is_before(last.period.from, next)
+        and (last.period.until == next
+          or (last.period.until is some(end)
+            and is_before(end, next)
+            and not tree.reaches(item, root, end)))
+    }
+
     sighting = tree.locate(item, from)
     next = sighting.until
     if sighting.names is some(names) {
@@ -37,15 +57,24 @@ pub fn of(tree: Tree, item: Id) -> List<Span> {
 // Adds a span, or lengthens the last one if the path is the same. That happens when an item goes to
 // a new parent that has taken over the old one's path.
 fn extend(edit spans: List<Span>, take span: Span) {
-  if edit spans.last() is some(last) {
-    if last.period.until != span.period.from { panic("a removed item never comes back") }
-    if last.names == span.names {
-      last.period.until = span.period.until
-      return
+  proved require if spans.last() is some(last) { last.period.until == span.period.from }
+
+  if edit spans.last() is some(last) and last.names == span.names {
+    last.period.until = span.period.until
+  } else {
+    spans.push(span)
+  }
+}
+
+// If the item exists at two moments, it does at every moment between them.
+pub spec fn never_comes_back(tree: Tree, item: Id) -> Bool {
+  every first: Moment, middle: Moment, last: Moment {
+    if first <= middle <= last
+        and tree.reaches(item, root, first)
+        and tree.reaches(item, root, last) {
+      tree.reaches(item, root, middle)
     }
   }
-
-  spans.push(span)
 }
 
 // Each span starts just as the one before it ends, and has a different path.
@@ -62,4 +91,19 @@ pub spec fn are_true(tree: Tree, item: Id, spans: [Span]) -> Bool {
       if span.period.has(at) { tree.has_path(item, span.names, at) }
     }
   }
+}
+
+// A chain covers all the time from its start to its end.
+pub proof fn chain_covers(spans: [Span]) {
+  require is_chain(spans)
+  claim every at: Moment {
+    spans.any(span => span.period.has(at))
+      == (spans.size > 0
+        and spans[0].period.from <= at
+        and is_before(at, spans[spans.size - 1].period.until))
+  }
+
+  decreases spans.size
+
+  if spans.size > 1 { chain_covers(spans[..spans.size - 1]) }
 }

@@ -107,6 +107,12 @@ pub fn Tree.locate(self, item: Id, at: Moment) -> Sighting {
     }
   }
 
+  claim every later: Moment {
+    if at <= later and is_before(later, result.until) {
+      @reaches(item, root, later) == (result.names is not none)
+    }
+  }
+
   var current = item, upward = List<Text>(), until: Moment? = none
   while current != root {
     invariant every later: Moment, names: List<Text> {
@@ -115,12 +121,20 @@ pub fn Tree.locate(self, item: Id, at: Moment) -> Sighting {
       }
     }
 
+    invariant every later: Moment {
+      if at <= later and is_before(later, until) {
+        @reaches(item, root, later) == @reaches(current, root, later)
+      }
+    }
+
+    proof climb_always(self, current, root)
     until = sooner(until, @next_move(current, at))
     place = @place(current, at) else return Sighting { names: none, until }
     upward.push(place.name)
     current = place.parent
   }
 
+  proof climb_always(self, root, root)
   Sighting { names: upward.reversed(), until }
 }
 

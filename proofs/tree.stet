@@ -167,3 +167,13 @@ pub proof fn goes_with_it(
     goes_with_it(before, after, removed, place.parent, names[..names.size - 1], at)
   }
 }
+
+proof fn climb_always(tree: Tree, item: Id, ancestor: Id) {
+  claim every at: Moment {
+    tree.reaches(item, ancestor, at)
+      == (item == ancestor
+        or (tree.place(item, at) is some(place) and tree.reaches(place.parent, ancestor, at)))
+  } by {
+    climb(tree, item, ancestor, at)
+  }
+}
