@@ -335,7 +335,22 @@ pub fn History.follow(self, path: Str, cited: Moment, now: Moment) -> Followed? 
     }
   }
 
+  // An item that has no path is reported as not yet created, or with its real removal.
+  claim if result is some(found) {
+    match found.whereabouts {
+      :lives_at(_) => true
+      :not_yet_created =>
+        meaning.created_at(events_of(@journal.log), found.item) is some(at) and now < at
+      :removed(removal) => removal.at <= now and @was_removed(found.item, removal)
+    }
+  }
+
   item = try @resolve(path, cited)
+  proof {
+    meaning.lifetime_shown(@journal.tree, events_of(@journal.log), item)
+    tree.prefix_reaches(@journal.tree, item, path_text.parse(path), root, [], cited)
+  }
+
   whereabouts: Whereabouts = if @path_at(item, now) is some(current) {
     :lives_at(current)
   } else if now < cited {
@@ -401,12 +416,38 @@ spec fn History.lives(self, item: Id, at: Moment) -> Bool {
 }
 
 fn History.spans_of(self, item: Id) -> List<spans.Span> {
+  claim every at: Moment { result.any(span => span.period.has(at)) == @lives(item, at) }
+
   proof meaning.lifetime_shown(@journal.tree, events_of(@journal.log), item)
   spans.of(@journal.tree, item)
 }
 
+// Whether the item was removed at that date, and had that path a microsecond before.
+spec fn History.was_removed(self, item: Id, removal: Removal) -> Bool {
+  meaning.removed_at(events_of(@journal.log), item) == removal.at and every at: Moment {
+    if at.micros() + 1 == removal.at.micros() {
+      any names: List<Text> {
+        @journal.tree.has_path(item, names, at) and path_text.format(names) == removal.last_path
+      }
+    }
+  }
+}
+
 fn History.removal(self, item: Id) -> Removal? {
+  claim if result is some(removal) { @was_removed(item, removal) }
+
   found = @spans_of(item)
+  proof spans.chain_covers(found)
+  prove if found.last() is some(last) and last.period.until is some(end) {
+    @lives(item, last.period.from)
+      and not @lives(item, end)
+      and (if meaning.removed_at(events_of(@journal.log), item) is some(at) {
+        not @lives(item, at) and at == end
+      } else {
+        false
+      })
+  }
+
   last = try found.last()
   Removal { at: try last.period.until, last_path: path_text.format(last.names) }
 }
