@@ -5,6 +5,9 @@ import ./period { Period, is_before, sooner }
 // From `at` until the next entry, the value is `value`.
 data Entry<V> { at: Moment, value: V? }
 
+// A value, and a period that it lasted for.
+pub data Run<V> { value: V, period: Period }
+
 // A value for every moment, which is none until it's first set. Only real changes take up room, so
 // setting a value back at the same moment leaves no trace.
 pub type Timeline<V: Equal + Copy + Owned> { pub readonly entries: List<Entry<V>> }
@@ -35,14 +38,40 @@ pub fn Timeline.next_change(self, at: Moment) -> Moment? {
   @entries.get(@count_through(at))?.at
 }
 
-// Calls `visit` with each value from that period, oldest first, and the part of the period that it
+// Adds each value from that period to `runs`, oldest first, with the part of the period that it
 // lasted for.
-pub fn Timeline.each_during(self, period: Period, visit: fn(V, Period)) {
+pub fn Timeline.add_runs(self, period: Period, edit runs: List<Run<V>>) {
+  claim (old runs).is_prefix_of(runs)
+  claim every i in old runs.size..runs.size {
+    every at: Moment {
+      if runs[i].period.has(at) { period.has(at) and @get(at) == runs[i].value }
+    }
+  }
+
+  claim every at: Moment {
+    if period.has(at) and @get(at) is some(value) {
+      runs.any(run => run.value == value and run.period.has(at))
+    }
+  }
+
   var next: Moment? = period.from
   while next is some(from) and period.has(from) {
+    invariant (old runs).is_prefix_of(runs) and if next is some(start) { period.from <= start }
+    invariant every i in old runs.size..runs.size {
+      every at: Moment {
+        if runs[i].period.has(at) { period.has(at) and @get(at) == runs[i].value }
+      }
+    }
+
+    invariant every at: Moment {
+      if period.has(at) and is_before(at, next) and @get(at) is some(value) {
+        runs.any(run => run.value == value and run.period.has(at))
+      }
+    }
+
     next = @next_change(from)
     if @get(from) is some(value) {
-      visit(value, Period { from, until: sooner(next, period.until) })
+      runs.push(Run { value, period: Period { from, until: sooner(next, period.until) } })
     }
   }
 }

@@ -7,7 +7,7 @@ part proofs/tree
 
 import ./path_text { is_name }
 import ./period { Period, is_before, sooner }
-import ./timeline { Timeline }
+import ./timeline { Run, Timeline }
 
 pub type Id = distinct Int
 
@@ -42,10 +42,45 @@ pub fn Tree.child(self, parent: Id, name: Str, at: Moment) -> Id? {
   child_in(@children, parent, name, at)
 }
 
-// Calls `visit` for each time that an item held a name directly in `parent` during the period.
-pub fn Tree.each_child(self, parent: Id, period: Period, visit: fn(Id, Period)) {
-  names = @children.get(parent) else return
-  for _, holders in names { holders.each_during(period, visit) }
+pub spec fn Tree.parent(self, item: Id, at: Moment) -> Id? { @place(item, at)?.parent }
+
+// Returns each time that an item held a name directly in `parent` during the period.
+pub fn Tree.children_during(self, parent: Id, period: Period) -> List<Run<Id>> {
+  claim every run in result {
+    every at: Moment {
+      if run.period.has(at) { period.has(at) and @parent(run.value, at) == parent }
+    }
+  }
+
+  claim every item: Id, at: Moment {
+    if period.has(at) and @parent(item, at) == parent {
+      result.any(run => run.value == item and run.period.has(at))
+    }
+  }
+
+  names = @children.get(parent) else return []
+  var runs = List<Run<Id>>()
+  for name, holders in names {
+    invariant every run in runs {
+      every at: Moment {
+        if run.period.has(at) { period.has(at) and @parent(run.value, at) == parent }
+      }
+    }
+
+    invariant every item: Id, at: Moment {
+      if period.has(at)
+          and @place(item, at) is some(place)
+          and place.parent == parent
+          and not _rest.has(place.name) {
+        runs.any(run => run.value == item and run.period.has(at))
+      }
+    }
+
+    prove every at: Moment { holders.get(at) == @child(parent, name, at) }
+    holders.add_runs(period, edit runs)
+  }
+
+  runs
 }
 
 // Whether these names, from the root down, lead to `item` at that moment. This is what "a path
