@@ -4,9 +4,9 @@
 // an item's subtree if it really did. So a large folder that's often moved around inside the
 // ancestor is visited once, and not once for each move.
 
-part proofs/descendants
+part proofs/crossings, proofs/stays
 
-import ./period { Period }
+import ./period { Period, is_before }
 import ./timeline { Run }
 import ./tree { Id, Levels, Tree }
 
@@ -17,28 +17,144 @@ pub data Descendant { item: Id, periods: List<Period> }
 // A moment when an item took a place or left one.
 data Crossing { at: Moment, item: Id }
 
+// When each item has been under the ancestor, as far as the search has gone. An item that's inside
+// at present has a last period that runs to the end of the search.
+type Stays = Map<Id, List<Period>>
+
 // The ancestor has to exist throughout the period.
 pub fn of(tree: Tree, ancestor: Id, period: Period) -> List<Descendant> {
-  // An item that's inside at present has a last period that runs to the end of the search.
-  var stays = Map<Id, List<Period>>()
-  for crossing in crossings(tree, ancestor, period) {
-    at = crossing.at
-    is_inside = tree.is_within(crossing.item, ancestor, at)
-    var pending: List<Id> = [crossing.item]
-    while pending.pop() is some(item) {
-      was_inside = stays.get(item) is some(periods) and periods[periods.size - 1].has(at)
-      if was_inside == is_inside { continue }
+  proved require tree.has_no_cycles()
 
-      edit periods = stays.get_or_insert(item, [])
-      if is_inside {
-        periods.push(Period { from: at, until: period.until })
-      } else {
-        periods[periods.size - 1].until = at
-      }
+  claim every item: Id, at: Moment {
+    reports(result, item, at) == (period.has(at) and is_under(tree, item, ancestor, at))
+  }
 
-      for run in tree.children_during(item, Period.instant(at)) { pending.push(run.value) }
+  claim is_tidy(result)
+
+  var stays = Stays()
+  spec var now = period.from
+  all = crossings(tree, ancestor, period)
+  spec search = Search { tree, ancestor, period }
+  proof starts(search, all, stays)
+  for done, crossing in all {
+    invariant period.has(now) and every i, other in all {
+      if i < done { other.at <= now } else { now <= other.at }
+    }
+
+    invariant is_settled(search, stays, now)
+    invariant is_explained(search, stays, all, done, now)
+
+    proof if now < crossing.at { advances(search, stays, all, done, now, crossing.at) }
+    spec now = crossing.at
+    spec before = stays
+    spread(tree, ancestor, period, edit stays, crossing)
+    proof explained_after(search, before, stays, all, done)
+  }
+
+  proof right_until(search, stays, all, all.size, now, none)
+  in_order(stays)
+}
+
+// Brings an item up to date at its crossing, along with whatever it has taken in or out with it.
+fn spread(tree: Tree, ancestor: Id, period: Period, edit stays: Stays, crossing: Crossing) {
+  spec search = Search { tree, ancestor, period }
+
+  proved require tree.has_no_cycles() and period.has(crossing.at) and crossing.item != ancestor
+  proved require is_settled(search, stays, crossing.at)
+
+  claim is_settled(search, stays, crossing.at)
+  claim every item: Id { is_no_worse(search, old stays, stays, crossing, item) }
+
+  at = crossing.at
+  is_inside = tree.is_within(crossing.item, ancestor, at)
+  var pending: List<Id> = [crossing.item]
+  while pending.pop() is some(item) {
+    invariant is_settled(search, stays, at)
+    invariant every other in pending { is_under(tree, other, ancestor, at) == is_inside }
+    invariant every other: Id {
+      if is_wrong(search, stays, other, at) { is_wrong(search, old stays, other, at) }
+    }
+
+    invariant every other: Id {
+      pending.has(other) or is_no_worse(search, old stays, stays, crossing, other)
+    }
+
+    spec before = stays
+    spec waiting = pending
+    if not mark(
+      proof_only(search),
+      edit stays,
+      item,
+      Period { from: at, until: period.until },
+      is_inside,
+    ) {
+      continue
+    }
+
+    proof children_follow(search, item, at)
+    children = tree.children_during(item, Period.instant(at))
+    for done, child in children {
+      invariant waiting.is_prefix_of(pending)
+        and every i in 0..done { pending.has(children[i].value) }
+      invariant every other in pending { is_under(tree, other, ancestor, at) == is_inside }
+
+      prove child.period.has(child.period.from)
+      pending.push(child.value)
+    }
+
+    prove every other: Id {
+      if tree.parent(other, at) == item { pending.has(other) }
     }
   }
+}
+
+// Notes whether an item is inside for the `rest` of the search, and returns true if that's news.
+fn mark(
+  search: ProofOnly<Search>,
+  edit stays: Stays,
+  item: Id,
+  rest: Period,
+  is_inside: Bool,
+) -> Bool {
+  proved require is_settled(search, stays, rest.from)
+    and search.period.has(rest.from)
+    and rest.until == search.period.until
+  proved require is_inside == is_under(search.tree, item, search.ancestor, rest.from)
+
+  claim is_settled(search, stays, rest.from)
+  claim result == is_wrong(search, old stays, item, rest.from)
+  claim if result { item != search.ancestor }
+  claim every other: Id {
+    is_wrong(search, stays, other, rest.from)
+      == (other != item and is_wrong(search, old stays, other, rest.from))
+  }
+
+  at = rest.from
+  proof unfold is_settled(search, stays, at)
+  prove are_settled(search, item, periods_of(stays, item), at)
+  was_inside = stays.get(item) is some(periods) and periods[periods.size - 1].has(at)
+  prove was_inside == holds(stays, item, at)
+  if was_inside == is_inside { return false }
+
+  edit periods = stays.get_or_insert(item, [])
+  if is_inside { periods.push(rest) } else { periods[periods.size - 1].until = at }
+  prove are_settled(search, item, periods, at)
+    and periods.any(period => period.has(at)) == is_inside
+  prove every other: Id {
+    other == item or periods_of(stays, other) == periods_of(old stays, other)
+  }
+
+  proof unfold is_settled(search, stays, at)
+  true
+}
+
+fn in_order(stays: Stays) -> List<Descendant> {
+  claim every item: Id, at: Moment { reports(result, item, at) == holds(stays, item, at) }
+  claim every j in 0..result.size {
+    every i in 0..j { Int(result[i].item) < Int(result[j].item) }
+  }
+
+  claim every descendant in result { stays.get(descendant.item) == descendant.periods }
 
   var found = stays.map((item, periods) => Descendant { item, periods })
   found.sort_by_int(descendant => Int(descendant.item))
@@ -148,4 +264,27 @@ fn visit(
 // Whether an item is below `ancestor`, at any depth.
 pub spec fn is_under(tree: Tree, item: Id, ancestor: Id, at: Moment) -> Bool {
   item != ancestor and tree.reaches(item, ancestor, at)
+}
+
+// Whether a search's answer says that the item was under the ancestor at that moment.
+pub spec fn reports(found: [Descendant], item: Id, at: Moment) -> Bool {
+  found.any(
+    descendant => descendant.item == item and descendant.periods.any(period => period.has(at))
+  )
+}
+
+// Whether each item is listed once, in the order of ids, with periods that are in order and apart.
+pub spec fn is_tidy(found: [Descendant]) -> Bool {
+  (every j in 0..found.size {
+    every i in 0..j { Int(found[i].item) < Int(found[j].item) }
+  })
+    and every descendant in found {
+      descendant.periods.size > 0 and are_apart(descendant.periods)
+    }
+}
+
+spec fn are_apart(periods: [Period]) -> Bool {
+  every j in 0..periods.size {
+    every i in 0..j { periods[i].until is some(end) and end < periods[j].from }
+  }
 }

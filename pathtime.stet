@@ -405,6 +405,17 @@ pub fn History.lifetime(self, item: Id) -> Period? {
 // Returns everything that was under `ancestor`, at any depth, at some moment of the period. It
 // follows the ancestor through its own renames and moves. Items are in the order of their ids.
 pub fn History.under(self, ancestor: Id, period: Period) -> List<Descendant> {
+  // It finds everything that was there during the period, and nothing else.
+  claim every item: Id, at: Moment {
+    descendants.reports(result, item, at)
+      == (period.has(at)
+        and @lives(ancestor, at)
+        and descendants.is_under(@journal.tree, item, ancestor, at))
+  }
+
+  claim descendants.is_tidy(result)
+
+  proof meaning.no_cycles_shown(@journal.tree, events_of(@journal.log))
   while_alive = (@lifetime(ancestor) else return []).overlap(period) else return []
   descendants.of(@journal.tree, ancestor, while_alive)
 }

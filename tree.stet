@@ -117,6 +117,15 @@ pub spec fn Tree.reaches_in(self, levels: Int, item: Id, ancestor: Id, at: Momen
   levels > 0 and @reaches_in(levels - 1, place.parent, ancestor, at)
 }
 
+// Whether climbing from any item comes to an end, at the root or at an item that was removed.
+pub spec fn Tree.has_no_cycles(self) -> Bool {
+  opaque
+
+  every item: Id, at: Moment {
+    any top: Id { @reaches(item, top, at) and @place(top, at) is none }
+  }
+}
+
 // Returns the item that had this path.
 pub fn Tree.resolve(self, names: [Text], at: Moment) -> Id? {
   // There's only one result, so no two items ever have the same path.

@@ -225,3 +225,48 @@ pub proof fn lifetime_shown(tree: Tree, events: [Event], item: Id) {
     if item == root { climb(through(events, at), root, root) } else { exists_at(events, item, at) }
   }
 }
+
+proof fn has_top(events: [Event], item: Id) {
+  require is_possible(events)
+  claim any top: Id { reaches(events, item, top) and place(events, top) is none }
+  decreases events.size
+
+  climb(events, item, item)
+  if events.last() is some(last) {
+    earlier = events[..events.size - 1]
+    prove differ_in(earlier, events, last.item)
+    if reaches(earlier, item, last.item) {
+      unaffected(earlier, events, last.item, item, last.item)
+      climb(earlier, item, last.item)
+      one_event(events, earlier, last, item)
+      parents_were_created(events)
+      if is_creation(last) and item != last.item {
+        unfold allows(earlier, last)
+        nothing_under(earlier, item, last.item)
+      }
+    } else {
+      has_top(earlier, item)
+      prove every top: Id { reaches(events, item, top) == reaches(earlier, item, top) } by {
+        unaffected(earlier, events, last.item, item, top)
+      }
+    }
+  }
+}
+
+pub proof fn no_cycles_shown(tree: Tree, events: [Event]) {
+  require shows(tree, events), is_possible(events)
+  claim tree.has_no_cycles()
+
+  unfold tree.has_no_cycles()
+  prove every item: Id, at: Moment {
+    any top: Id { tree.reaches(item, top, at) and tree.place(top, at) is none }
+  } by {
+    seen_at(tree, events, at)
+    has_top(through(events, at), item)
+    prove every top: Id {
+      tree.reaches(item, top, at) == reaches(through(events, at), item, top)
+    } by {
+      same_reach(tree, at, through(events, at), item, top)
+    }
+  }
+}

@@ -177,3 +177,71 @@ proof fn climb_always(tree: Tree, item: Id, ancestor: Id) {
     climb(tree, item, ancestor, at)
   }
 }
+
+// If there are no cycles, an item's parent isn't under it.
+pub proof fn not_inside_itself(tree: Tree, item: Id, parent: Id, at: Moment) {
+  require tree.has_no_cycles(), tree.parent(item, at) == parent
+  claim not tree.reaches(parent, item, at)
+
+  has_top(tree, item, at)
+  prove every top: Id, levels: Levels {
+    if tree.reaches_in(levels.count, item, top, at) and tree.place(top, at) is none {
+      not tree.reaches(parent, item, at)
+    }
+  } by {
+    not_inside_itself_in(tree, levels.count, item, parent, top, at)
+  }
+}
+
+pub proof fn has_top(tree: Tree, item: Id, at: Moment) {
+  require tree.has_no_cycles()
+  claim any top: Id, levels: Levels {
+    tree.reaches_in(levels.count, item, top, at) and tree.place(top, at) is none
+  }
+
+  unfold tree.has_no_cycles()
+  prove every top: Id {
+    if tree.reaches(item, top, at) {
+      any levels: Levels { tree.reaches_in(levels.count, item, top, at) }
+    }
+  } by {
+    unfold tree.reaches(item, top, at)
+  }
+}
+
+proof fn not_inside_itself_in(tree: Tree, levels: Int, item: Id, parent: Id, top: Id, at: Moment) {
+  require tree.reaches_in(levels, item, top, at),
+    tree.place(top, at) is none,
+    tree.parent(item, at) == parent
+  claim not tree.reaches(parent, item, at)
+  decreases max(levels, 0)
+
+  if tree.reaches(parent, item, at) {
+    is_no_deeper(tree, levels - 1, parent, item, top, at)
+    not_inside_itself_in(tree, levels - 1, item, parent, top, at)
+  }
+}
+
+proof fn is_no_deeper(tree: Tree, levels: Int, item: Id, ancestor: Id, top: Id, at: Moment) {
+  require tree.reaches_in(levels, item, top, at),
+    tree.place(top, at) is none,
+    tree.reaches(item, ancestor, at)
+  claim tree.reaches_in(levels, ancestor, top, at)
+  decreases max(levels, 0)
+
+  climb(tree, item, ancestor, at)
+  if item != ancestor and tree.parent(item, at) is some(parent) {
+    is_no_deeper(tree, levels - 1, parent, ancestor, top, at)
+    one_more_level(tree, levels - 1, ancestor, top, at)
+  }
+}
+
+proof fn one_more_level(tree: Tree, levels: Int, item: Id, top: Id, at: Moment) {
+  require tree.reaches_in(levels, item, top, at)
+  claim tree.reaches_in(levels + 1, item, top, at)
+  decreases max(levels, 0)
+
+  if item != top and tree.parent(item, at) is some(parent) {
+    one_more_level(tree, levels - 1, parent, top, at)
+  }
+}

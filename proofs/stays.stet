@@ -1,0 +1,287 @@
+// The search keeps its record right for every moment before the one that it has got to. At that
+// moment, an item is only wrong if it has a crossing still to come, or if its parent is wrong too.
+
+part of descendants
+
+spec data Search { tree: Tree, ancestor: Id, period: Period }
+
+spec fn periods_of(stays: Stays, item: Id) -> [Period] { stays.get(item) else [] }
+
+spec fn holds(stays: Stays, item: Id, at: Moment) -> Bool {
+  periods_of(stays, item).any(period => period.has(at))
+}
+
+spec fn Search.finds(self, item: Id, at: Moment) -> Bool { is_under(@tree, item, @ancestor, at) }
+
+spec fn is_wrong(search: Search, stays: Stays, item: Id, at: Moment) -> Bool {
+  holds(stays, item, at) != search.finds(item, at)
+}
+
+spec fn has_wrong_parent(search: Search, stays: Stays, item: Id, at: Moment) -> Bool {
+  search.tree.parent(item, at) is some(parent) and is_wrong(search, stays, parent, at)
+}
+
+// Whether an item's periods are right before `now`, and carry on from there without a change.
+spec fn are_settled(search: Search, item: Id, periods: [Period], now: Moment) -> Bool {
+  are_apart(periods)
+    and (every period in periods {
+      search.period.from <= period.from <= now
+        and search.finds(item, period.from)
+        and (period.until == search.period.until
+          or (period.until is some(end) and end <= now and not search.finds(item, end)))
+    })
+    and every at: Moment {
+      if search.period.from <= at < now {
+        periods.any(period => period.has(at)) == search.finds(item, at)
+      }
+    }
+}
+
+spec fn is_settled(search: Search, stays: Stays, now: Moment) -> Bool {
+  opaque
+
+  (every item: Id { are_settled(search, item, periods_of(stays, item), now) })
+    and every _, periods in stays { periods.size > 0 }
+}
+
+spec fn is_explained(
+  search: Search,
+  stays: Stays,
+  all: [Crossing],
+  done: Int,
+  now: Moment,
+) -> Bool {
+  opaque
+
+  every item: Id {
+    if is_wrong(search, stays, item, now) {
+      has_wrong_parent(search, stays, item, now)
+        or any i in max(done, 0)..all.size { all[i].item == item and all[i].at == now }
+    }
+  }
+}
+
+// Whether dealing with a crossing has left an item right, or wrong for the same reason as before.
+spec fn is_no_worse(
+  search: Search,
+  before: Stays,
+  after: Stays,
+  crossing: Crossing,
+  item: Id,
+) -> Bool {
+  if is_wrong(search, after, item, crossing.at) {
+    is_wrong(search, before, item, crossing.at)
+      and item != crossing.item
+      and if has_wrong_parent(search, before, item, crossing.at) {
+        has_wrong_parent(search, after, item, crossing.at)
+      }
+  }
+}
+
+// What `crossings` claims.
+spec fn Search.is_covered_by(self, all: [Crossing]) -> Bool {
+  (every crossing in all { @period.has(crossing.at) }) and every item: Id, at: Moment {
+    if @period.has(at) and @finds(item, at) { is_watched(@tree, @period, all, item, at) }
+  }
+}
+
+proof fn starts(search: Search, all: [Crossing], stays: Stays) {
+  require stays.is_empty(), search.is_covered_by(all)
+  claim is_settled(search, stays, search.period.from)
+  claim is_explained(search, stays, all, 0, search.period.from)
+
+  unfold is_settled(search, stays, search.period.from)
+  unfold is_explained(search, stays, all, 0, search.period.from)
+  prove every item: Id {
+    if search.finds(item, search.period.from) {
+      any i in 0..all.size { all[i].item == item and all[i].at == search.period.from }
+    }
+  } by {
+    unfold is_watched(search.tree, search.period, all, item, search.period.from)
+  }
+}
+
+proof fn children_follow(search: Search, parent: Id, at: Moment) {
+  require search.tree.has_no_cycles(), parent != search.ancestor
+  claim every item: Id {
+    if search.tree.parent(item, at) == parent { search.finds(item, at) == search.finds(parent, at) }
+  } by {
+    tree.climb(search.tree, item, search.ancestor, at)
+    tree.not_inside_itself(search.tree, item, parent, at)
+  }
+}
+
+proof fn explained_after(search: Search, before: Stays, after: Stays, all: [Crossing], done: Int) {
+  require 0 <= done < all.size, is_explained(search, before, all, done, all[done].at)
+  require every item: Id { is_no_worse(search, before, after, all[done], item) }
+  claim is_explained(search, after, all, done + 1, all[done].at)
+
+  unfold is_explained(search, before, all, done, all[done].at)
+  unfold is_explained(search, after, all, done + 1, all[done].at)
+}
+
+// The blame can't be passed up forever.
+proof fn none_wrong(search: Search, stays: Stays, at: Moment) {
+  require search.tree.has_no_cycles()
+  require every item: Id {
+    if is_wrong(search, stays, item, at) { has_wrong_parent(search, stays, item, at) }
+  }
+
+  claim every item: Id { not is_wrong(search, stays, item, at) } by {
+    tree.has_top(search.tree, item, at)
+    prove every top: Id, levels: Levels {
+      if search.tree.reaches_in(levels.count, item, top, at)
+          and search.tree.place(top, at) is none {
+        not is_wrong(search, stays, item, at)
+      }
+    } by {
+      none_wrong_in(search, stays, levels.count, item, top, at)
+    }
+  }
+}
+
+proof fn none_wrong_in(search: Search, stays: Stays, levels: Int, item: Id, top: Id, at: Moment) {
+  require search.tree.reaches_in(levels, item, top, at), search.tree.place(top, at) is none
+  require every other: Id {
+    if is_wrong(search, stays, other, at) { has_wrong_parent(search, stays, other, at) }
+  }
+
+  claim not is_wrong(search, stays, item, at)
+  decreases max(levels, 0)
+
+  if search.tree.parent(item, at) is some(parent) {
+    none_wrong_in(search, stays, levels - 1, parent, top, at)
+  }
+}
+
+// If everything is right at `now`, only a crossing or a parent can make an item wrong later.
+proof fn goes_wrong(
+  search: Search,
+  stays: Stays,
+  all: [Crossing],
+  now: Moment,
+  at: Moment,
+  item: Id,
+) {
+  require search.is_covered_by(all),
+    is_settled(search, stays, now),
+    search.period.has(now),
+    search.period.has(at),
+    now <= at
+  require every other: Id { not is_wrong(search, stays, other, now) }
+  require is_wrong(search, stays, item, at)
+  claim has_wrong_parent(search, stays, item, at)
+    or any crossing in all { crossing.item == item and now < crossing.at <= at }
+
+  carries_on(search, stays, now, at, item)
+  unfold is_watched(search.tree, search.period, all, item, now)
+  unfold is_watched(search.tree, search.period, all, item, at)
+  tree.climb(search.tree, item, search.ancestor, now)
+  tree.climb(search.tree, item, search.ancestor, at)
+  tree.climb(search.tree, search.ancestor, search.ancestor, now)
+  tree.climb(search.tree, search.ancestor, search.ancestor, at)
+  if search.tree.parent(item, at) is some(parent) { carries_on(search, stays, now, at, parent) }
+}
+
+proof fn carries_on(search: Search, stays: Stays, now: Moment, at: Moment, item: Id) {
+  require is_settled(search, stays, now), search.period.has(now)
+  claim if not search.period.has(at) {
+    not holds(stays, item, at)
+  } else if at < now {
+    not is_wrong(search, stays, item, at)
+  } else {
+    holds(stays, item, at) == holds(stays, item, now)
+  }
+
+  unfold is_settled(search, stays, now)
+  prove are_settled(search, item, periods_of(stays, item), now)
+}
+
+// Once a moment's crossings are done, the record is right until the next one.
+proof fn right_until(
+  search: Search,
+  stays: Stays,
+  all: [Crossing],
+  done: Int,
+  now: Moment,
+  next: Moment?,
+) {
+  require search.tree.has_no_cycles(),
+    search.is_covered_by(all),
+    search.period.has(now),
+    is_before(now, next),
+    done >= 0
+  require is_settled(search, stays, now), is_explained(search, stays, all, done, now)
+  require every i, crossing in all {
+    if i < done { crossing.at <= now } else { not is_before(crossing.at, next) }
+  }
+
+  claim every item: Id, at: Moment {
+    if is_before(at, next) {
+      holds(stays, item, at) == (search.period.has(at) and search.finds(item, at))
+    }
+  }
+
+  unfold is_explained(search, stays, all, done, now)
+  none_wrong(search, stays, now)
+  prove every item: Id, at: Moment {
+    if is_before(at, next) {
+      holds(stays, item, at) == (search.period.has(at) and search.finds(item, at))
+    }
+  } by {
+    carries_on(search, stays, now, at, item)
+    if search.period.has(at) and now <= at {
+      prove every other: Id {
+        if is_wrong(search, stays, other, at) { has_wrong_parent(search, stays, other, at) }
+      } by {
+        goes_wrong(search, stays, all, now, at, other)
+      }
+
+      none_wrong(search, stays, at)
+    }
+  }
+}
+
+proof fn advances(
+  search: Search,
+  stays: Stays,
+  all: [Crossing],
+  done: Int,
+  now: Moment,
+  next: Moment,
+) {
+  require search.tree.has_no_cycles(),
+    search.is_covered_by(all),
+    search.period.has(now),
+    search.period.has(next),
+    now < next,
+    done >= 0
+  require is_settled(search, stays, now), is_explained(search, stays, all, done, now)
+  require every i, crossing in all {
+    if i < done { crossing.at <= now } else { next <= crossing.at }
+  }
+
+  claim is_settled(search, stays, next) and is_explained(search, stays, all, done, next)
+
+  right_until(search, stays, all, done, now, next)
+  prove is_settled(search, stays, next) by {
+    unfold is_settled(search, stays, now)
+    unfold is_settled(search, stays, next)
+    prove every item: Id { are_settled(search, item, periods_of(stays, item), next) } by {
+      prove are_settled(search, item, periods_of(stays, item), now)
+      prove every at: Moment {
+        if search.period.from <= at < next { holds(stays, item, at) == search.finds(item, at) }
+      }
+    }
+  }
+
+  unfold is_explained(search, stays, all, done, next)
+  prove every item: Id {
+    if is_wrong(search, stays, item, next) {
+      has_wrong_parent(search, stays, item, next)
+        or any i in done..all.size { all[i].item == item and all[i].at == next }
+    }
+  } by {
+    goes_wrong(search, stays, all, now, next, item)
+  }
+}
