@@ -413,9 +413,33 @@ pub fn History.under(self, ancestor: Id, period: Period) -> List<Descendant> {
         and descendants.is_under(@journal.tree, item, ancestor, at))
   }
 
+  // The same in terms of paths. It never reports an item for a moment when that didn't exist.
+  claim every item: Id, at: Moment, names: List<Text>, top: List<Text> {
+    if @journal.tree.has_path(item, names, at) and @journal.tree.has_path(ancestor, top, at) {
+      descendants.reports(result, item, at)
+        == (period.has(at) and top.is_prefix_of(names) and top != names)
+    }
+  } by {
+    tree.prefix_reaches(@journal.tree, item, names, ancestor, top, at)
+    tree.prefix_reaches(@journal.tree, ancestor, top, item, names, at)
+    tree.prefix_reaches(@journal.tree, ancestor, top, root, [], at)
+    if item == ancestor { tree.one_path(@journal.tree, item, names, top, at) }
+    if names == top { tree.one_item(@journal.tree, item, ancestor, names, at) }
+  }
+
+  claim every item: Id, at: Moment {
+    if descendants.reports(result, item, at) { @lives(item, at) }
+  } by {
+    meaning.lives_under(@journal.tree, events_of(@journal.log), item, ancestor, at)
+  }
+
   claim descendants.is_tidy(result)
 
-  proof meaning.no_cycles_shown(@journal.tree, events_of(@journal.log))
+  proof {
+    meaning.no_cycles_shown(@journal.tree, events_of(@journal.log))
+    meaning.lifetime_shown(@journal.tree, events_of(@journal.log), ancestor)
+  }
+
   while_alive = (@lifetime(ancestor) else return []).overlap(period) else return []
   descendants.of(@journal.tree, ancestor, while_alive)
 }

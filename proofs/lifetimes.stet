@@ -270,3 +270,19 @@ pub proof fn no_cycles_shown(tree: Tree, events: [Event]) {
     }
   }
 }
+
+pub proof fn lives_under(tree: Tree, events: [Event], item: Id, ancestor: Id, at: Moment) {
+  require shows(tree, events), is_possible(events)
+  claim if tree.reaches(item, ancestor, at) {
+    lives(events, item, at) == lives(events, ancestor, at)
+  }
+
+  past = through(events, at)
+  seen_at(tree, events, at)
+  lifetime_shown(tree, events, item)
+  lifetime_shown(tree, events, ancestor)
+  same_reach(tree, at, past, item, ancestor)
+  same_reach(tree, at, past, item, root)
+  same_reach(tree, at, past, ancestor, root)
+  if reaches(past, item, ancestor) { by_way_of(past, item, ancestor, root) }
+}

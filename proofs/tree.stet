@@ -59,7 +59,7 @@ pub proof fn one_path(tree: Tree, item: Id, a: [Text], b: [Text], at: Moment) {
   }
 }
 
-proof fn one_item(tree: Tree, a: Id, b: Id, names: [Text], at: Moment) {
+pub proof fn one_item(tree: Tree, a: Id, b: Id, names: [Text], at: Moment) {
   require tree.has_path(a, names, at), tree.has_path(b, names, at)
   claim a == b
   decreases names.size
