@@ -41,14 +41,13 @@ pub fn of(tree: Tree, ancestor: Id, period: Period) -> List<Descendant> {
       if i < done { other.at <= now } else { now <= other.at }
     }
 
-    invariant is_settled(search, stays, now)
-    invariant is_explained(search, stays, all, done, now)
+    // The record is right before `now`. Whatever is wrong at `now` has a crossing still to come, or
+    // is under something that has.
+    invariant is_settled(search, stays, now) and is_explained(search, stays, all, done, now)
 
     proof if now < crossing.at { advances(search, stays, all, done, now, crossing.at) }
     spec now = crossing.at
-    spec before = stays
     spread(tree, ancestor, period, edit stays, crossing)
-    proof explained_after(search, before, stays, all, done)
   }
 
   proof right_until(search, stays, all, all.size, now, none)
@@ -67,9 +66,9 @@ fn spread(tree: Tree, ancestor: Id, period: Period, edit stays: Stays, crossing:
 
   at = crossing.at
   is_inside = tree.is_within(crossing.item, ancestor, at)
+  rest = Period { from: at, until: period.until }
   var pending: List<Id> = [crossing.item]
   while pending.pop() is some(item) {
-    invariant is_settled(search, stays, at)
     invariant every other in pending { is_under(tree, other, ancestor, at) == is_inside }
     invariant every other: Id {
       if is_wrong(search, stays, other, at) { is_wrong(search, old stays, other, at) }
@@ -79,17 +78,8 @@ fn spread(tree: Tree, ancestor: Id, period: Period, edit stays: Stays, crossing:
       pending.has(other) or is_no_worse(search, old stays, stays, crossing, other)
     }
 
-    spec before = stays
     spec waiting = pending
-    if not mark(
-      proof_only(search),
-      edit stays,
-      item,
-      Period { from: at, until: period.until },
-      is_inside,
-    ) {
-      continue
-    }
+    if not mark(proof_only(search), edit stays, item, rest, is_inside) { continue }
 
     proof children_follow(search, item, at)
     children = tree.children_during(item, Period.instant(at))
@@ -177,7 +167,6 @@ fn crossings(tree: Tree, ancestor: Id, period: Period) -> List<Crossing> {
 
   var found = List<Crossing>(), seen = Set<Id>(), pending: List<Id> = [ancestor]
   while pending.pop() is some(parent) {
-    invariant every crossing in found { period.has(crossing.at) and crossing.item != ancestor }
     invariant every item: Id, at: Moment {
       if period.has(at)
           and item != ancestor
@@ -226,18 +215,11 @@ fn visit(
 
   runs = tree.children_during(parent, period)
   for done, run in runs {
-    invariant every crossing in found { period.has(crossing.at) and crossing.item != ancestor }
-    invariant (old found).is_prefix_of(found) and (old pending).is_prefix_of(pending)
-    invariant every item: Id {
-      if (old seen).has(item) { seen.has(item) } else { not seen.has(item) or pending.has(item) }
-    }
-
     invariant every i in 0..done {
       runs[i].value == ancestor or (seen.has(runs[i].value) and has_ends(period, found, runs[i]))
     }
 
     (item, held) = (run.value, run.period)
-    prove held.has(held.from)
 
     // The ancestor may have been under one of its own descendants at another time.
     if item == ancestor { continue }
@@ -248,16 +230,6 @@ fn visit(
       seen.add(item)
       pending.push(item)
     }
-  }
-
-  prove every run in runs {
-    every at: Moment {
-      if run.value != ancestor and run.period.has(at) {
-        is_watched(tree, period, found, run.value, at)
-      }
-    }
-  } by {
-    ends_watch(tree, period, found, parent, run)
   }
 }
 

@@ -43,7 +43,6 @@ pub fn apply(edit tree: Tree, event: Event, past: ProofOnly<List<Event>>) -> Ste
       and meaning.differ_by(old tree, tree, event, meaning.changed(result.before, event.effect))
   }
 
-  proof unfold meaning.allows(past, event)
   prove every item: Id, ancestor: Id {
     tree.reaches(item, ancestor, event.at) == meaning.reaches(past, item, ancestor)
   } by {

@@ -35,12 +35,8 @@ pub fn Journal.append(edit self, event: Event) fails Reason {
   claim if succeeds { events_of(@log) == events_of(old @log) + [event] } else { @log == old @log }
   claim every at: Moment { at >= event.at or @tree.agrees_with(old @tree, at) }
 
-  proof meaning.matches_from(@tree, events_of(@log), event.at)
   @log.push(events.apply(edit @tree, event, proof_only(events_of(@log))))
   proof meaning.shows_applied(old @tree, @tree, events_of(old @log), event)
-  prove events_of(@log) == events_of(old @log) + [event]
-  prove @log[..@log.size - 1] == old @log
-  prove events_of(@log)[..@log.size - 1] == events_of(old @log)
 }
 
 // Undoes all but the first `count` events, and returns those in date order.
@@ -51,15 +47,7 @@ pub fn Journal.rewind_to(edit self, count: Size) -> List<Event> {
   }
 
   undone = @log[count..].map(step => step.event)
-  while @log.size > count {
-    invariant count <= @log.size <= old @log.size and @log == (old @log)[..@log.size]
-    invariant every at: Moment {
-      if undone.all(event => at < event.at) { @tree.agrees_with(old @tree, at) }
-    }
-
-    prove undone[@log.size - 1 - count] == @log[@log.size - 1].event
-    @undo_last()
-  }
+  while @log.size > count { @undo_last() }
 
   undone
 }
@@ -74,8 +62,6 @@ fn Journal.undo_last(edit self) {
 
   step = @log.pop() else panic("it isn't empty")
   events.undo(edit @tree, step)
-  prove events_of(old @log) == events_of(@log) + [step.event]
-  prove events_of(old @log)[..@log.size] == events_of(@log)
   proof meaning.shows_undone(old @tree, @tree, events_of(@log), step.event)
 }
 

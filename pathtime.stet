@@ -203,11 +203,9 @@ pub fn History.record(edit self, change: Change) -> Id fails Refusal {
 
   spec before = events_of(@journal.log)
   prove in_order([change], date_order([change])) == [change]
-  prove [change][..0] == []
   item = @record_all([change])[0]
   proof if added(before, change) is some(event) {
     unfold is_subject(before, [change], 0, item)
-    prove event.item == item
     change_takes_effect(old @journal, @journal, change, event)
   }
 
@@ -423,7 +421,6 @@ pub fn History.under(self, ancestor: Id, period: Period) -> List<Descendant> {
     tree.prefix_reaches(@journal.tree, item, names, ancestor, top, at)
     tree.prefix_reaches(@journal.tree, ancestor, top, item, names, at)
     tree.prefix_reaches(@journal.tree, ancestor, top, root, [], at)
-    if item == ancestor { tree.one_path(@journal.tree, item, names, top, at) }
     if names == top { tree.one_item(@journal.tree, item, ancestor, names, at) }
   }
 
@@ -563,7 +560,6 @@ fn merge(
   order = date_order(changes)
   for done, position in order {
     invariant 0 <= redone <= later.size and journal.log.size == old journal.log.size + done + redone
-    invariant items.size == changes.size and created_count >= old created_count
     invariant every n in 0..done {
       if changes[order[n]].action is :create {
         old created_count < Int(items[order[n]]) <= created_count and every m in 0..n {
@@ -573,8 +569,6 @@ fn merge(
     }
 
     invariant recorded(before, sorted[..done]) == events_of(journal.log) + later[redone..]
-    invariant items.size == changes.size
-      and every n in 0..done { is_subject(before, sorted, n, items[order[n]]) }
     invariant events_of(old journal.log).is_prefix_of(events_of(journal.log))
     invariant every j in redone..later.size { is_new(events_of(journal.log), later[j]) }
     invariant every j in done..order.size {
@@ -600,10 +594,7 @@ fn merge(
     proof goes_between(before, sorted, done, past, later[due..], Id(created_count + 1))
     spec made = event_meant(past, change, Id(created_count + 1))
     proof if made is some(event) {
-      if not allows(past, event) {
-        prove (past + [event])[..past.size] == past
-        stays_wrong(before, sorted, done + 1, past + [event])
-      }
+      if not allows(past, event) { stays_wrong(before, sorted, done + 1, past + [event]) }
     } else {
       stays_wrong(before, sorted, done + 1, [])
     }
@@ -613,7 +604,6 @@ fn merge(
     }
   }
 
-  prove sorted[..changes.size] == sorted
   reapply_all(edit journal, later[redone..])
   items
 }
@@ -647,10 +637,7 @@ fn reapply_all(edit journal: Journal, later: [Event]) fails Refusal {
     if later.all(event => at < event.at) { journal.tree.agrees_with(old journal.tree, at) }
   }
 
-  for done, event in later {
-    invariant events_of(journal.log) == events_of(old journal.log) + later[..done]
-
-    prove (events_of(journal.log) + [event])[..journal.log.size] == events_of(journal.log)
+  for event in later {
     proof meaning.starts_possible(
       events_of(journal.log) + [event],
       events_of(old journal.log) + later,
@@ -674,13 +661,11 @@ fn event_for(journal: Journal, new_id: Id, change: Change) -> Event fails Reason
   claim succeeds == (event_meant(past, change, new_id) is not none)
   claim if succeeds { event_meant(past, change, new_id) == result }
 
-  proof unfold event_meant(past, change, new_id)
   at = change.at
   var names = path_text.parse(change.path)
   effect: Effect = match change.action {
     :create => {
       name = names.pop() else fail :is_root
-      prove names == path_text.parse(change.path)[..names.size]
       parent = look_up(journal, names, at) else fail :no_such_parent
       return Event { at, item: new_id, effect: :created(Place { parent, name }) }
     }
@@ -697,11 +682,7 @@ fn look_up(journal: Journal, names: [Text], at: Moment) -> Id? {
 
   claim result == named(events_of(journal.log), names)
 
-  proof {
-    meaning.matches_from(journal.tree, events_of(journal.log), at)
-    same_names(journal.tree, at, events_of(journal.log), names)
-  }
-
+  proof same_names(journal.tree, at, events_of(journal.log), names)
   found = journal.tree.resolve(names, at)
   prove if found is some(item) { journal.tree.has_path(item, names, at) }
   prove if named(events_of(journal.log), names) is some(item) {

@@ -56,13 +56,6 @@ pub fn Timeline.add_runs(self, period: Period, edit runs: List<Run<V>>) {
 
   var next: Moment? = period.from
   while next is some(from) and period.has(from) {
-    invariant (old runs).is_prefix_of(runs) and if next is some(start) { period.from <= start }
-    invariant every i in old runs.size..runs.size {
-      every at: Moment {
-        if runs[i].period.has(at) { period.has(at) and @get(at) == runs[i].value }
-      }
-    }
-
     invariant every at: Moment {
       if period.has(at) and is_before(at, next) and @get(at) is some(value) {
         runs.any(run => run.value == value and run.period.has(at))

@@ -207,7 +207,6 @@ pub fn Tree.is_within(self, item: Id, ancestor: Id, at: Moment) -> Bool {
     current = (@place(current, at) else return false).parent
   }
 
-  proof climb(self, current, ancestor, at)
   true
 }
 

@@ -22,29 +22,12 @@ spec fn has_ends(period: Period, found: [Crossing], run: Run<Id>) -> Bool {
     }
 }
 
-proof fn ends_watch(searched: Tree, period: Period, found: [Crossing], parent: Id, run: Run<Id>) {
-  require every at: Moment {
-    if run.period.has(at) { period.has(at) and searched.parent(run.value, at) == parent }
-  }
-
-  claim every at: Moment {
-    if has_ends(period, found, run) and run.period.has(at) {
-      is_watched(searched, period, found, run.value, at)
-    }
-  } by {
-    unfold is_watched(searched, period, found, run.value, at)
-  }
-}
-
 proof fn still_watched(searched: Tree, period: Period, before: [Crossing], after: [Crossing]) {
   require every crossing in before { after.has(crossing) }
   claim every item: Id, at: Moment {
     if is_watched(searched, period, before, item, at) {
       is_watched(searched, period, after, item, at)
     }
-  } by {
-    unfold is_watched(searched, period, before, item, at)
-    unfold is_watched(searched, period, after, item, at)
   }
 }
 
@@ -79,7 +62,6 @@ proof fn all_watched(
       is_watched(searched, period, found, item, at)
     }
   } by {
-    unfold searched.reaches(item, ancestor, at)
     prove every levels: Levels {
       if searched.reaches_in(levels.count, item, ancestor, at) {
         is_watched(searched, period, found, item, at)

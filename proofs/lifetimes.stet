@@ -5,8 +5,6 @@ part of meaning
 proof fn reaches_by(events: [Event], levels: Levels, item: Id, ancestor: Id) {
   require reaches_in(events, levels.count, item, ancestor)
   claim reaches(events, item, ancestor)
-
-  unfold reaches(events, item, ancestor)
 }
 
 // Takes one step toward the ancestor.
@@ -43,7 +41,6 @@ proof fn by_way_of(events: [Event], item: Id, middle: Id, top: Id) {
   require reaches(events, item, middle), place(events, top) is none
   claim reaches(events, item, top) == reaches(events, middle, top)
 
-  unfold reaches(events, item, middle)
   prove every levels: Levels {
     if reaches_in(events, levels.count, item, middle) {
       reaches(events, item, top) == reaches(events, middle, top)
@@ -73,8 +70,6 @@ proof fn unaffected(before: [Event], after: [Event], moved: Id, item: Id, ancest
   require differ_in(before, after, moved), ancestor == moved or not reaches(before, item, moved)
   claim reaches(after, item, ancestor) == reaches(before, item, ancestor)
 
-  unfold reaches(after, item, ancestor)
-  unfold reaches(before, item, ancestor)
   prove every levels: Levels {
     reaches_in(after, levels.count, item, ancestor)
       == reaches_in(before, levels.count, item, ancestor)
@@ -114,11 +109,6 @@ proof fn parents_were_created(events: [Event]) {
     earlier = events[..events.size - 1]
     parents_were_created(earlier)
     all_created(earlier)
-    unfold allows(earlier, last)
-    if place(events, last.item) is some(target) { climb(earlier, target.parent, root) }
-    prove every item: Id {
-      if creates(earlier, item) { creates(events, item) }
-    }
   }
 }
 
@@ -127,7 +117,6 @@ proof fn nothing_under(events: [Event], item: Id, unused: Id) {
   require is_possible(events), unused != root, not creates(events, unused), item != unused
   claim not reaches(events, item, unused)
 
-  unfold reaches(events, item, unused)
   prove every levels: Levels { not reaches_in(events, levels.count, item, unused) } by {
     nothing_under_in(events, levels.count, item, unused)
   }
@@ -159,23 +148,16 @@ proof fn one_event(events: [Event], earlier: [Event], last: Event, item: Id) {
   }
 
   moved = last.item
-  unfold allows(earlier, last)
   parents_were_created(earlier)
-  parents_were_created(events)
   prove differ_in(earlier, events, moved)
-  climb(earlier, item, moved)
   if reaches(earlier, item, moved) {
     unaffected(earlier, events, moved, item, moved)
     by_way_of(earlier, item, moved, root)
-    by_way_of(events, item, moved, root)
-    climb(earlier, moved, root)
     climb(events, moved, root)
-    if place(events, moved) is some(target) {
-      unaffected(earlier, events, moved, target.parent, root)
-    }
 
     if is_creation(last) and item != moved { nothing_under(earlier, item, moved) }
   } else {
+    // An item that isn't under the event's own keeps all its ancestors.
     unaffected(earlier, events, moved, item, root)
   }
 }
@@ -198,8 +180,6 @@ proof fn exists_after(events: [Event], item: Id) {
     earlier = events[..events.size - 1]
     exists_after(earlier, item)
     one_event(events, earlier, last, item)
-  } else {
-    climb(events, item, root)
   }
 }
 
@@ -220,7 +200,6 @@ pub proof fn lifetime_shown(tree: Tree, events: [Event], item: Id) {
   claim every at: Moment { tree.reaches(item, root, at) == lives(events, item, at) }
 
   prove every at: Moment { tree.reaches(item, root, at) == lives(events, item, at) } by {
-    seen_at(tree, events, at)
     same_reach(tree, at, through(events, at), item, root)
     if item == root { climb(through(events, at), root, root) } else { exists_at(events, item, at) }
   }
@@ -237,18 +216,11 @@ proof fn has_top(events: [Event], item: Id) {
     prove differ_in(earlier, events, last.item)
     if reaches(earlier, item, last.item) {
       unaffected(earlier, events, last.item, item, last.item)
-      climb(earlier, item, last.item)
       one_event(events, earlier, last, item)
       parents_were_created(events)
-      if is_creation(last) and item != last.item {
-        unfold allows(earlier, last)
-        nothing_under(earlier, item, last.item)
-      }
+      if is_creation(last) and item != last.item { nothing_under(earlier, item, last.item) }
     } else {
       has_top(earlier, item)
-      prove every top: Id { reaches(events, item, top) == reaches(earlier, item, top) } by {
-        unaffected(earlier, events, last.item, item, top)
-      }
     }
   }
 }
@@ -257,7 +229,6 @@ pub proof fn no_cycles_shown(tree: Tree, events: [Event]) {
   require shows(tree, events), is_possible(events)
   claim tree.has_no_cycles()
 
-  unfold tree.has_no_cycles()
   prove every item: Id, at: Moment {
     any top: Id { tree.reaches(item, top, at) and tree.place(top, at) is none }
   } by {
@@ -278,11 +249,7 @@ pub proof fn lives_under(tree: Tree, events: [Event], item: Id, ancestor: Id, at
   }
 
   past = through(events, at)
-  seen_at(tree, events, at)
   lifetime_shown(tree, events, item)
-  lifetime_shown(tree, events, ancestor)
   same_reach(tree, at, past, item, ancestor)
-  same_reach(tree, at, past, item, root)
-  same_reach(tree, at, past, ancestor, root)
   if reaches(past, item, ancestor) { by_way_of(past, item, ancestor, root) }
 }

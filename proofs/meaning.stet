@@ -14,24 +14,12 @@ pub proof fn same_reach(tree: Tree, at: Moment, events: [Event], item: Id, ances
   require matches(tree, at, events)
   claim tree.reaches(item, ancestor, at) == reaches(events, item, ancestor)
 
-  unfold tree.reaches(item, ancestor, at)
-  unfold reaches(events, item, ancestor)
   prove every levels: Levels {
     tree.reaches_in(levels.count, item, ancestor, at)
       == reaches_in(events, levels.count, item, ancestor)
   } by {
     same_levels(tree, at, events, levels.count, item, ancestor)
   }
-}
-
-// From the date of its last event, a tree stays as the events leave it.
-pub proof fn matches_from(tree: Tree, events: [Event], at: Moment) {
-  require shows(tree, events), every event in events { event.at <= at }
-  claim matches(tree, at, events)
-
-  unfold shows(tree, events)
-  prove through(events, at) == events
-  prove matches(tree, at, through(events, at))
 }
 
 // Two trees differ only in the place of an event's item, from the event's date.
@@ -46,38 +34,17 @@ pub proof fn shows_applied(before: Tree, after: Tree, events: [Event], event: Ev
   require shows(before, events), every earlier in events { earlier.at <= event.at }
   require differ_by(before, after, event, changed(place(events, event.item), event.effect))
   claim shows(after, events + [event])
-
-  unfold shows(before, events)
-  unfold shows(after, events + [event])
-  prove (events + [event])[..events.size] == events
-  prove every at: Moment { matches(after, at, through(events + [event], at)) } by {
-    prove matches(before, at, through(events, at))
-    if at >= event.at { matches_from(before, events, at) }
-  }
 }
 
 pub proof fn shows_undone(before: Tree, after: Tree, events: [Event], event: Event) {
   require shows(before, events + [event]), every earlier in events { earlier.at <= event.at }
   require differ_by(before, after, event, place(events, event.item))
   claim shows(after, events)
-
-  unfold shows(before, events + [event])
-  unfold shows(after, events)
-  prove (events + [event])[..events.size] == events
-  prove every at: Moment { matches(after, at, through(events, at)) } by {
-    prove matches(before, at, through(events + [event], at))
-  }
 }
 
 pub proof fn same_places(a: Tree, b: Tree, events: [Event]) {
   require shows(a, events), shows(b, events)
   claim every at: Moment { a.agrees_with(b, at) }
-
-  unfold shows(a, events)
-  unfold shows(b, events)
-  prove every at: Moment { a.agrees_with(b, at) } by {
-    prove matches(a, at, through(events, at)) and matches(b, at, through(events, at))
-  }
 }
 
 pub proof fn through_keeps(past: [Event], events: [Event], at: Moment) {
@@ -93,10 +60,7 @@ pub proof fn through_stops(past: [Event], later: [Event], at: Moment) {
   claim through(past + later, at) == past
   decreases later.size
 
-  if later.size > 0 {
-    prove (past + later)[..past.size + later.size - 1] == past + later[..later.size - 1]
-    through_stops(past, later[..later.size - 1], at)
-  }
+  if later.size > 0 { through_stops(past, later[..later.size - 1], at) }
 }
 
 pub proof fn starts_possible(past: [Event], events: [Event]) {
@@ -120,11 +84,6 @@ pub proof fn all_created(events: [Event]) {
   if events.last() is some(last) {
     earlier = events[..events.size - 1]
     all_created(earlier)
-    unfold allows(earlier, last)
-    unfold reaches(earlier, last.item, root)
-    prove every item: Id {
-      if creates(earlier, item) { creates(events, item) }
-    }
   }
 }
 
@@ -143,6 +102,5 @@ pub proof fn seen_at(tree: Tree, events: [Event], at: Moment) {
   claim matches(tree, at, through(events, at))
   claim through(events, at).is_prefix_of(events) and is_possible(through(events, at))
 
-  unfold shows(tree, events)
   split_at(events, at)
 }

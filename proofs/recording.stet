@@ -39,12 +39,6 @@ proof fn goes_between(
   }
 
   meaning.through_stops(past, later, changes[n].at)
-  prove changes[..n + 1][..n] == changes[..n]
-  prove (past + later)[past.size..] == later
-  unfold event_meant(past, changes[n], new_id)
-  if event_meant(past, changes[n], new_id) is some(event) {
-    unfold is_subject(events, changes, n, event.item)
-  }
 }
 
 // If the first `n` changes already go wrong, by the date of the rest, the rest can't mend that.
@@ -62,17 +56,13 @@ proof fn stays_wrong(events: [Event], changes: [Change], n: Int, past: [Event]) 
   decreases changes.size - n
 
   if n < changes.size {
-    prove changes[..n + 1][..n] == changes[..n]
     if recorded(events, changes[..n]) is some(all) and added(all, changes[n]) is some(event) {
-      unfold event_meant(through(all, changes[n].at), changes[n], Id(all.count(is_creation) + 1))
-      prove event.at == changes[n].at
       meaning.through_keeps(past, all, event.at)
     }
 
     stays_wrong(events, changes, n + 1, past)
   } else {
     prove changes[..n] == changes
-    if recorded(events, changes) is some(all) { meaning.starts_possible(past, all) }
   }
 }
 
@@ -115,7 +105,6 @@ proof fn relocates(before: Tree, after: Tree, moved: Id, from: [Text], to: [Text
 
   claim is_relocation(before, after, at, from, to)
 
-  unfold is_relocation(before, after, at, from, to)
   prove every item: Id, names: List<Text> {
     if before.has_path(item, names, at) {
       if not from.is_prefix_of(names) {
@@ -146,7 +135,6 @@ proof fn adds_only(before: Tree, after: Tree, created: Id, at: Moment) {
     before.place(created, at) is none
   claim keeps_paths(before, after, at)
 
-  unfold keeps_paths(before, after, at)
   prove every item: Id, names: List<Text> {
     if before.has_path(item, names, at) { after.has_path(item, names, at) }
   } by {
@@ -162,7 +150,6 @@ proof fn lands(before: Tree, after: Tree, moved: Id, target: Place, above: [Text
   claim after.has_path(moved, above + [target.name], at)
 
   tree.stays_behind(before, after, moved, target.parent, above, at)
-  prove (above + [target.name])[..above.size] == above
 }
 
 proof fn event_takes_effect(
@@ -180,13 +167,9 @@ proof fn event_takes_effect(
   claim takes_effect(before, after, change, event.item)
 
   (at, item, names) = (change.at, event.item, path_text.parse(change.path))
-  prove (past + [event])[..past.size] == past
-  unfold event_meant(past, change, new_id)
   unfold allows(past, event)
-  prove tree.differ_in(before, after, item, at)
   prove after.place(item, at) == meaning.changed(before.place(item, at), event.effect)
   same_names(before, at, past, names)
-  prove names.size > 0
   above = names[..names.size - 1]
   name = names[names.size - 1]
   if change.action is not :create { prove before.has_path(item, names, at) }
@@ -195,8 +178,6 @@ proof fn event_takes_effect(
     if change.action is :create {
       meaning.all_created(past)
       same_names(before, at, past, above)
-      lands(before, after, item, target, above, at)
-      prove above + [name] == names
       adds_only(before, after, item, at)
     } else if change.action is :move(parent) {
       same_names(before, at, past, path_text.parse(parent))
@@ -221,7 +202,6 @@ proof fn change_takes_effect(before: Journal, after: Journal, change: Change, ev
   all = events_of(before.log)
   past = through(all, change.at)
   meaning.split_at(all, change.at)
-  meaning.seen_at(before.tree, all, change.at)
   meaning.seen_at(after.tree, events_of(after.log), change.at)
   meaning.through_stops(past + [event], all[past.size..], change.at)
   event_takes_effect(before.tree, after.tree, past, change, event, Id(all.count(is_creation) + 1))

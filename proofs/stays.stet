@@ -89,16 +89,6 @@ proof fn starts(search: Search, all: [Crossing], stays: Stays) {
   require stays.is_empty(), search.is_covered_by(all)
   claim is_settled(search, stays, search.period.from)
   claim is_explained(search, stays, all, 0, search.period.from)
-
-  unfold is_settled(search, stays, search.period.from)
-  unfold is_explained(search, stays, all, 0, search.period.from)
-  prove every item: Id {
-    if search.finds(item, search.period.from) {
-      any i in 0..all.size { all[i].item == item and all[i].at == search.period.from }
-    }
-  } by {
-    unfold is_watched(search.tree, search.period, all, item, search.period.from)
-  }
 }
 
 proof fn children_follow(search: Search, parent: Id, at: Moment) {
@@ -111,15 +101,6 @@ proof fn children_follow(search: Search, parent: Id, at: Moment) {
   }
 }
 
-proof fn explained_after(search: Search, before: Stays, after: Stays, all: [Crossing], done: Int) {
-  require 0 <= done < all.size, is_explained(search, before, all, done, all[done].at)
-  require every item: Id { is_no_worse(search, before, after, all[done], item) }
-  claim is_explained(search, after, all, done + 1, all[done].at)
-
-  unfold is_explained(search, before, all, done, all[done].at)
-  unfold is_explained(search, after, all, done + 1, all[done].at)
-}
-
 // The blame can't be passed up forever.
 proof fn none_wrong(search: Search, stays: Stays, at: Moment) {
   require search.tree.has_no_cycles()
@@ -128,7 +109,6 @@ proof fn none_wrong(search: Search, stays: Stays, at: Moment) {
   }
 
   claim every item: Id { not is_wrong(search, stays, item, at) } by {
-    tree.has_top(search.tree, item, at)
     prove every top: Id, levels: Levels {
       if search.tree.reaches_in(levels.count, item, top, at)
           and search.tree.place(top, at) is none {
@@ -178,8 +158,6 @@ proof fn goes_wrong(
   unfold is_watched(search.tree, search.period, all, item, at)
   tree.climb(search.tree, item, search.ancestor, now)
   tree.climb(search.tree, item, search.ancestor, at)
-  tree.climb(search.tree, search.ancestor, search.ancestor, now)
-  tree.climb(search.tree, search.ancestor, search.ancestor, at)
   if search.tree.parent(item, at) is some(parent) { carries_on(search, stays, now, at, parent) }
 }
 
@@ -192,9 +170,6 @@ proof fn carries_on(search: Search, stays: Stays, now: Moment, at: Moment, item:
   } else {
     holds(stays, item, at) == holds(stays, item, now)
   }
-
-  unfold is_settled(search, stays, now)
-  prove are_settled(search, item, periods_of(stays, item), now)
 }
 
 // Once a moment's crossings are done, the record is right until the next one.
@@ -222,14 +197,12 @@ proof fn right_until(
     }
   }
 
-  unfold is_explained(search, stays, all, done, now)
   none_wrong(search, stays, now)
   prove every item: Id, at: Moment {
     if is_before(at, next) {
       holds(stays, item, at) == (search.period.has(at) and search.finds(item, at))
     }
   } by {
-    carries_on(search, stays, now, at, item)
     if search.period.has(at) and now <= at {
       prove every other: Id {
         if is_wrong(search, stays, other, at) { has_wrong_parent(search, stays, other, at) }
@@ -264,18 +237,7 @@ proof fn advances(
   claim is_settled(search, stays, next) and is_explained(search, stays, all, done, next)
 
   right_until(search, stays, all, done, now, next)
-  prove is_settled(search, stays, next) by {
-    unfold is_settled(search, stays, now)
-    unfold is_settled(search, stays, next)
-    prove every item: Id { are_settled(search, item, periods_of(stays, item), next) } by {
-      prove are_settled(search, item, periods_of(stays, item), now)
-      prove every at: Moment {
-        if search.period.from <= at < next { holds(stays, item, at) == search.finds(item, at) }
-      }
-    }
-  }
 
-  unfold is_explained(search, stays, all, done, next)
   prove every item: Id {
     if is_wrong(search, stays, item, next) {
       has_wrong_parent(search, stays, item, next)

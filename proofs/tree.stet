@@ -11,8 +11,6 @@ pub proof fn paths_agree(a: Tree, b: Tree, item: Id, names: [Text], at: Moment) 
 pub proof fn reaches_by(tree: Tree, levels: Levels, item: Id, ancestor: Id, at: Moment) {
   require tree.reaches_in(levels.count, item, ancestor, at)
   claim tree.reaches(item, ancestor, at)
-
-  unfold tree.reaches(item, ancestor, at)
 }
 
 // Takes one step toward the ancestor.
@@ -96,7 +94,6 @@ pub proof fn ancestors_are_placed(tree: Tree, item: Id, names: [Text], top: Id, 
   claim not tree.reaches(item, top, at)
   decreases names.size
 
-  climb(tree, item, top, at)
   if names.size > 0 and tree.place(item, at) is some(place) {
     ancestors_are_placed(tree, place.parent, names[..names.size - 1], top, at)
   }
@@ -138,14 +135,11 @@ pub proof fn goes_along(
   decreases names.size
 
   if names.size == from.size {
-    prove names == from and to + names[from.size..] == to
     one_item(before, item, moved, from, at)
   } else if before.place(item, at) is some(place) {
     if item == moved { one_path(before, item, names, from, at) }
     above = names[..names.size - 1]
     goes_along(before, after, moved, from, to, place.parent, above, at)
-    moved_names = to + names[from.size..]
-    prove moved_names[..moved_names.size - 1] == to + above[from.size..]
   }
 }
 
@@ -162,7 +156,6 @@ pub proof fn goes_with_it(
   claim not after.has_path(item, names, at)
   decreases names.size
 
-  climb(before, item, removed, at)
   if names.size > 0 and before.place(item, at) is some(place) and item != removed {
     goes_with_it(before, after, removed, place.parent, names[..names.size - 1], at)
   }
@@ -183,7 +176,6 @@ pub proof fn not_inside_itself(tree: Tree, item: Id, parent: Id, at: Moment) {
   require tree.has_no_cycles(), tree.parent(item, at) == parent
   claim not tree.reaches(parent, item, at)
 
-  has_top(tree, item, at)
   prove every top: Id, levels: Levels {
     if tree.reaches_in(levels.count, item, top, at) and tree.place(top, at) is none {
       not tree.reaches(parent, item, at)
@@ -197,15 +189,6 @@ pub proof fn has_top(tree: Tree, item: Id, at: Moment) {
   require tree.has_no_cycles()
   claim any top: Id, levels: Levels {
     tree.reaches_in(levels.count, item, top, at) and tree.place(top, at) is none
-  }
-
-  unfold tree.has_no_cycles()
-  prove every top: Id {
-    if tree.reaches(item, top, at) {
-      any levels: Levels { tree.reaches_in(levels.count, item, top, at) }
-    }
-  } by {
-    unfold tree.reaches(item, top, at)
   }
 }
 
@@ -229,7 +212,6 @@ proof fn is_no_deeper(tree: Tree, levels: Int, item: Id, ancestor: Id, top: Id, 
   claim tree.reaches_in(levels, ancestor, top, at)
   decreases max(levels, 0)
 
-  climb(tree, item, ancestor, at)
   if item != ancestor and tree.parent(item, at) is some(parent) {
     is_no_deeper(tree, levels - 1, parent, ancestor, top, at)
     one_more_level(tree, levels - 1, ancestor, top, at)
