@@ -1,4 +1,4 @@
-// What recording a change means, in terms of the events alone. None of it is ever run.
+// What recording a change means, for the claims on History's methods. None of it is ever run.
 
 part of pathtime
 
@@ -114,4 +114,24 @@ spec fn takes_effect(before: Tree, after: Tree, change: Change, item: Id) -> Boo
   }
 
   before.has_path(item, names, at) and is_relocation(before, after, at, names, to)
+}
+
+// Whether an id is unknown to the history: it has no event, and no path at any moment.
+spec fn History.has_never_had(self, item: Id) -> Bool {
+  (every event in events_of(@journal.log) { event.item != item })
+    and every at: Moment, names: List<Text> { not @journal.tree.has_path(item, names, at) }
+}
+
+// Whether two histories have the same events and the same next id, and put each item in the same
+// place at every moment.
+spec fn History.is_same_as(self, other: History) -> Bool {
+  events_of(@journal.log) == events_of(other.journal.log)
+    and @created_count == other.created_count
+    and every at: Moment { @journal.tree.agrees_with(other.journal.tree, at) }
+}
+
+spec fn in_order(changes: [Change], order: [Int]) -> [Change] {
+  require every position in order { 0 <= position < changes.size }
+
+  order.map(position => changes[position])
 }

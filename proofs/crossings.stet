@@ -1,3 +1,5 @@
+// A search has a crossing wherever something that's under the ancestor gains or loses a parent.
+
 part of descendants
 
 // Whether the item has a crossing by `at`, and one between then and any moment of the period when

@@ -1,3 +1,5 @@
+// Lemmas that tie a tree to its events.
+
 part of meaning
 
 proof fn same_levels(tree: Tree, at: Moment, events: [Event], levels: Int, item: Id, ancestor: Id) {

@@ -1,3 +1,5 @@
+// Lemmas that tie the code that records changes to what recording.stet says it means.
+
 part of pathtime
 
 proof fn same_names(tree: Tree, at: Moment, events: [Event], names: [Text]) {

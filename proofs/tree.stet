@@ -1,3 +1,5 @@
+// Lemmas about paths and ancestors in a tree, and about two trees that differ in one item.
+
 part of tree
 
 pub proof fn paths_agree(a: Tree, b: Tree, item: Id, names: [Text], at: Moment) {

@@ -1,0 +1,206 @@
+// Turns changes into events, and fits them among the events that were recorded before.
+
+part of pathtime
+
+// Returns the positions of the changes, by date and then in the order given.
+fn date_order(changes: [Change]) -> List<Int> {
+  claim result.size == changes.size
+  claim every position in result { 0 <= position < changes.size }
+  claim every position in 0..changes.size { result.has(position) }
+  claim every j in 0..result.size {
+    every i in 0..j {
+      changes[result[i]].at < changes[result[j]].at
+        or (changes[result[i]].at == changes[result[j]].at and result[i] < result[j])
+    }
+  }
+
+  List.filled_by(changes.size, i => i).sorted_by(i => changes[i].at)
+}
+
+// Applies new changes and the events that were undone for them, in date order. An old event comes
+// before a new change with the same moment.
+fn merge(
+  edit journal: Journal,
+  edit created_count: Size,
+  changes: [Change],
+  later: [Event],
+) -> List<Id> fails Refusal {
+  spec before = events_of(old journal.log) + later
+  spec sorted = in_order(changes, date_order(changes))
+
+  proved require is_orderly(later)
+    and every event in later { is_new(events_of(journal.log), event) }
+  proved require every change in changes {
+    every event in events_of(journal.log) { event.at <= change.at }
+  }
+
+  proved require has_ids_to(events_of(journal.log), created_count)
+    and has_ids_to(later, created_count)
+  proved require created_count
+    == events_of(journal.log).count(is_creation) + later.count(is_creation)
+
+  claim succeeds == can_record(before, sorted)
+  claim if succeeds { recorded(before, sorted) == events_of(journal.log) }
+  claim if succeeds {
+    result.size == changes.size and every n, position in date_order(changes) {
+      is_subject(before, sorted, n, result[position])
+    }
+  }
+
+  claim every i, change in changes {
+    if succeeds and change.action is :create {
+      Int(result[i]) > old created_count and every j in 0..i {
+        not (changes[j].action is :create and result[j] == result[i])
+      }
+    }
+  }
+
+  claim events_of(old journal.log).is_prefix_of(events_of(journal.log))
+  claim if succeeds {
+    journal.log.size == old journal.log.size + changes.size + later.size
+      and has_ids_to(events_of(journal.log), created_count)
+      and created_count == events_of(journal.log).count(is_creation)
+  }
+
+  claim every at: Moment {
+    if changes.all(change => at < change.at) and later.all(event => at < event.at) {
+      journal.tree.agrees_with(old journal.tree, at)
+    }
+  }
+
+  var items = List.filled(changes.size, root), redone = 0
+  order = date_order(changes)
+  for done, position in order {
+    invariant 0 <= redone <= later.size and journal.log.size == old journal.log.size + done + redone
+    invariant every n in 0..done {
+      if changes[order[n]].action is :create {
+        old created_count < Int(items[order[n]]) <= created_count and every m in 0..n {
+          not (changes[order[m]].action is :create and items[order[m]] == items[order[n]])
+        }
+      }
+    }
+
+    invariant recorded(before, sorted[..done]) == events_of(journal.log) + later[redone..]
+    invariant events_of(old journal.log).is_prefix_of(events_of(journal.log))
+    invariant every j in redone..later.size { is_new(events_of(journal.log), later[j]) }
+    invariant every j in done..order.size {
+      every event in events_of(journal.log) { event.at <= changes[order[j]].at }
+    }
+
+    invariant has_ids_to(events_of(journal.log), created_count) and has_ids_to(later, created_count)
+    invariant created_count
+      == events_of(journal.log).count(is_creation) + later[redone..].count(is_creation)
+    invariant every at: Moment {
+      if changes.all(change => at < change.at) and later.all(event => at < event.at) {
+        journal.tree.agrees_with(old journal.tree, at)
+      }
+    }
+
+    change = changes[position]
+    due = redone + later[redone..].partition_point(event => event.at <= change.at)
+    spec past = events_of(journal.log) + later[redone..due]
+    prove recorded(before, sorted[..done]) == past + later[due..]
+    proof if not is_possible(past) { stays_wrong(before, sorted, done, past) }
+    reapply_all(edit journal, later[redone..due])
+    redone = due
+    proof goes_between(before, sorted, done, past, later[due..], Id(created_count + 1))
+    spec made = event_meant(past, change, Id(created_count + 1))
+    proof if made is some(event) {
+      if not allows(past, event) { stays_wrong(before, sorted, done + 1, past + [event]) }
+    } else {
+      stays_wrong(before, sorted, done + 1, [])
+    }
+
+    items[position] = append(edit journal, edit created_count, change) catch reason {
+      fail Refusal { subject: :change(change), reason }
+    }
+  }
+
+  reapply_all(edit journal, later[redone..])
+  items
+}
+
+fn append(edit journal: Journal, edit created_count: Size, change: Change) -> Id fails Reason {
+  proved require every event in events_of(journal.log) { event.at <= change.at }
+  proved require has_ids_to(events_of(journal.log), created_count)
+
+  spec past = events_of(old journal.log)
+  spec made = event_meant(past, change, Id(old created_count + 1))
+
+  claim succeeds == (made is some(event) and allows(past, event))
+  claim if succeeds {
+    made is some(event) and events_of(journal.log) == past + [event] and result == event.item
+  }
+
+  event = event_for(journal, Id(created_count + 1), change)
+  journal.append(event)
+  if event.effect is :created(_) { created_count += 1 }
+  event.item
+}
+
+fn reapply_all(edit journal: Journal, later: [Event]) fails Refusal {
+  proved require is_orderly(later)
+    and every event in later { is_new(events_of(journal.log), event) }
+
+  claim events_of(old journal.log).is_prefix_of(events_of(journal.log))
+  claim succeeds == is_possible(events_of(old journal.log) + later)
+  claim if succeeds { events_of(journal.log) == events_of(old journal.log) + later }
+  claim every at: Moment {
+    if later.all(event => at < event.at) { journal.tree.agrees_with(old journal.tree, at) }
+  }
+
+  for event in later {
+    proof meaning.starts_possible(
+      events_of(journal.log) + [event],
+      events_of(old journal.log) + later,
+    )
+    reapply(edit journal, event)
+  }
+}
+
+fn reapply(edit journal: Journal, event: Event) fails Refusal {
+  proved require is_new(events_of(journal.log), event)
+
+  journal.append(event) catch reason { fail Refusal { subject: :event(event), reason } }
+}
+
+// Looks up the items that a change's paths name.
+fn event_for(journal: Journal, new_id: Id, change: Change) -> Event fails Reason {
+  spec past = events_of(journal.log)
+
+  proved require every event in past { event.at <= change.at }
+
+  claim succeeds == (event_meant(past, change, new_id) is not none)
+  claim if succeeds { event_meant(past, change, new_id) == result }
+
+  at = change.at
+  var names = path_text.parse(change.path)
+  effect: Effect = match change.action {
+    :create => {
+      name = names.pop() else fail :is_root
+      parent = look_up(journal, names, at) else fail :no_such_parent
+      return Event { at, item: new_id, effect: :created(Place { parent, name }) }
+    }
+    :rename(name) => :renamed(name)
+    :move(parent) => :moved(look_up(journal, path_text.parse(parent), at) else fail :no_such_parent)
+    :remove => :removed
+  }
+
+  Event { at, item: look_up(journal, names, at) else fail :no_such_item, effect }
+}
+
+// Resolves a path as it stands after all the journal's events.
+fn look_up(journal: Journal, names: [Text], at: Moment) -> Id? {
+  proved require every event in events_of(journal.log) { event.at <= at }
+
+  claim result == named(events_of(journal.log), names)
+
+  proof same_names(journal.tree, at, events_of(journal.log), names)
+  found = journal.tree.resolve(names, at)
+  prove if found is some(item) { journal.tree.has_path(item, names, at) }
+  prove if named(events_of(journal.log), names) is some(item) {
+    journal.tree.has_path(item, names, at)
+  }
+
+  found
+}
