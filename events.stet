@@ -28,7 +28,9 @@ pub data Step { event: Event, before: Place? }
 
 // Applies an event to a tree that has no later ones. `past` is the events that made the tree.
 pub fn apply(edit tree: Tree, event: Event, past: ProofOnly<List<Event>>) -> Step fails Reason {
-  proved require meaning.matches(tree, event.at, past)
+  proved require every at: Moment {
+    if at >= event.at { meaning.matches(tree, at, past) }
+  }
 
   claim succeeds == meaning.allows(past, event)
   claim if succeeds { result.event == event } else { identical(tree, old tree) }
@@ -61,6 +63,8 @@ pub fn apply(edit tree: Tree, event: Event, past: ProofOnly<List<Event>>) -> Ste
 
 // Takes back the last step that was applied.
 pub fn undo(edit tree: Tree, step: Step) {
+  proved require tree.can_put(step.event.item, step.event.at, step.before)
+
   claim every at: Moment { at >= step.event.at or tree.agrees_with(old tree, at) }
   claim meaning.differ_by(old tree, tree, step.event, step.before)
 

@@ -61,6 +61,7 @@ fn Journal.undo_last(edit self) {
   }
 
   step = @log.pop() else panic("it isn't empty")
+  proof meaning.can_undo(@tree, events_of(old @log), events_of(@log), step.event)
   events.undo(edit @tree, step)
   proof meaning.shows_undone(old @tree, @tree, events_of(@log), step.event)
 }

@@ -217,6 +217,9 @@ pub fn Tree.put(edit self, item: Id, from: Moment, target: Place?) {
   require item != root and @next_move(item, from) is none
   require if target is some(place) { target == @place(item, from) or @stays_vacant(place, from) }
 
+  // The callers prove it too, so the claims on Tree don't rest on those checks.
+  proved require @can_put(item, from, target)
+
   claim every other: Id, at: Moment {
     @place(other, at)
       == if other == item and at >= from { target } else { (old self).place(other, at) }
@@ -225,6 +228,17 @@ pub fn Tree.put(edit self, item: Id, from: Moment, target: Place?) {
   if @place(item, from) is some(place) { set_child(edit @children, place, from, none) }
   if target is some(place) { set_child(edit @children, place, from, item) }
   set_place(edit @places, item, from, target)
+}
+
+// Whether the item has no later change, and no other item has the place from `from` onward.
+pub spec fn Tree.can_put(self, item: Id, from: Moment, target: Place?) -> Bool {
+  item != root and (if target is some(place) { is_name(place.name) }) and every at: Moment {
+    if at >= from {
+      @place(item, at) == @place(item, from) and every other: Id {
+        other == item or target is none or @place(other, at) != target
+      }
+    }
+  }
 }
 
 // Returns the first moment after `at` when the item's own place changes.

@@ -106,3 +106,35 @@ pub proof fn seen_at(tree: Tree, events: [Event], at: Moment) {
 
   split_at(events, at)
 }
+
+// No two items have the same place, and each has a valid name.
+proof fn places_differ(events: [Event]) {
+  require is_possible(events)
+  claim every item: Id, other: Id {
+    if place(events, item) is some(found) {
+      is_name(found.name) and (other == item or place(events, other) != found)
+    }
+  }
+
+  decreases events.size
+
+  if events.last() is some(last) {
+    places_differ(events[..events.size - 1])
+    unfold allows(events[..events.size - 1], last)
+  }
+}
+
+// The place that the last event's item came from is still free.
+pub proof fn can_undo(tree: Tree, events: [Event], earlier: [Event], last: Event) {
+  require shows(tree, events), is_possible(events), events == earlier + [last]
+  claim tree.can_put(last.item, last.at, place(earlier, last.item))
+
+  prove events[..earlier.size] == earlier
+
+  places_differ(earlier)
+  prove every at: Moment {
+    if at >= last.at { matches(tree, at, events) }
+  } by {
+    seen_at(tree, events, at)
+  }
+}
