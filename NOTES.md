@@ -32,5 +32,7 @@ SPEC.md is silent on these. Each has the answer that the package gives today.
   later. One that a backdated change takes out of it survives.
 - Ids count up from 1 as creations are recorded, and by date within a batch. An id that the history
   hasn't given out has no paths, and nothing is under it.
+- A refusal names the first change or event, in date order, that's impossible. If several things are
+  wrong with it, the refusal gives one of them.
 - A recorded change can't be withdrawn. To correct a rename, a move or a removal, edit the list from
   `events` and pass it to `from_events`.

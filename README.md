@@ -82,19 +82,46 @@ recording them all, following them all and searching them all each took about tw
 ## What's proved
 
 An item "has a path" at a moment if its name and its ancestors' names at that moment spell it out.
+All of this holds for every history, including one that has had backdated changes or refusals, or
+was read back.
 
+**Recording**
+- At every moment, each item has the name and the parent that the events up to then give it.
+- A change or a batch is accepted exactly if its paths name items, and it and every later event are
+  still possible. Each change then adds exactly one event, in date order, and the old events stay.
+- At the moment of a single accepted change, a created item has its path. A renamed or moved one has
+  its new path, and all that's under it follows. A removed one, and all that's under it, has none.
+  Every other item keeps its path.
+- An accepted change alters no item's path at any moment before its date.
+- A refusal leaves the same events, the same paths at every moment, and the same next id.
+- A reused name never joins two items' histories: each creation gets an id that no item has had.
+- `from_events` accepts exactly the lists that could have happened and whose ids run from 1. Given a
+  history's `events`, it returns one with the same events, paths and next id.
+
+**Asking**
 - At any moment, a path names at most one item, and `resolve` returns that item. `path_at` returns
   the item's path if it has one, and that path resolves back to the same item.
-- `follow` stays with the item that had the path on the cited date, whoever has taken it since, and
-  gives its current path whenever it has one.
-- Each path from `paths` is right at every moment of its period, including changes to ancestors. No
-  moment when the item had a path is left out, and no moment is in two periods.
-- Each accepted change adds exactly one event, and a refused one adds none.
-- An accepted change alters no item's path at any moment before its date.
+- An item has a path from its creation until it, or something above it, is removed, and at no other
+  time. `lifetime` returns exactly that period.
+- The periods from `paths` cover that lifetime in order, with no gap and no overlap. Each path is
+  right at every moment of its period, including changes to ancestors.
+- `follow` stays with the item that had the path on the cited date, whoever has taken it since. It
+  gives the item's current path if it has one. Otherwise it rightly says that the item hasn't been
+  created yet, or gives the date of its removal and its last path.
+- `under` reports an item for a moment exactly if that's in the period, the ancestor existed then,
+  and the item was below it. Items come once each, by id, with periods that are in order and don't
+  touch.
 
-That there's no gap between an item's paths is checked on every call of `paths`.
+**Where the proofs stop**
+- They cover calls that return or refuse. That no call panics or runs forever is only tested. A few
+  internal checks still run, and would panic at a bug.
+- meaning.stet and recording.stet define what an event and a change mean, and which are possible.
+  The code and the claims share the test for a valid name, and for whether a period has a moment.
+  That those definitions are the right ones is only tested.
+- Also only tested: which reason and subject a refusal gives, and its message; writing events as JSON
+  or bytes and reading them; that a history is `==` to its old self after a refusal or after being
+  read back; and the costs above.
 
-The rest is only tested, mostly by comparing random histories with a plain model: that each change
-has the right effect, which changes are refused and that they leave nothing behind, that a reused
-name gets a new id, what `under` finds, what `follow` says of an item that has no path, `lifetime`,
-and saving. The proofs cover calls that return. That none panics or runs forever is only tested.
+The main tests compare random histories with a plain model that keeps each whole path as text. They
+use backdated changes and batches, dates from a microsecond to centuries apart, names that differ
+only in spaces, case or accents, and damaged lists of events.
