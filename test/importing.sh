@@ -1,5 +1,5 @@
 #!/bin/sh
-# Adds the package to a new program, as README.md says to, and releases its example.
+# Adds the package to a new project, as README.md says to, and releases programs that use it.
 #
 # An importer proves again the claims that it relies on. That can fail though the package's own
 # proofs pass.
@@ -13,11 +13,23 @@ cd "$work"
 stet new app tool empty > /dev/null
 cd app
 stet add "$package" local/pathtime
-awk '/^```stet/ { inside = 1; next } /^```/ { inside = 0 } inside' "$package/README.md" > src/main.stet
-stet release
 
-out/main > printed
-diff - printed <<END
+# Releases src/main.stet, and compares what it prints with the standard input.
+expect_release() {
+  stet release < /dev/null
+  out/main < /dev/null > "$work/printed"
+  diff - "$work/printed"
+}
+
+sed 's|^import pathtime|import local/pathtime|' "$package/tests/importer/main.stet" > src/main.stet
+expect_release <<END
+/b/d
+/a
+false 2
+END
+
+awk '/^```stet/ { inside = 1; next } /^```/ { inside = 0 } inside' "$package/README.md" > src/main.stet
+expect_release <<END
 now at /Revenue/EMEA
 /Sales/EMEA from 2019-01-01T00:00:00.000Z
 /Revenue/EMEA from 2022-07-01T00:00:00.000Z
