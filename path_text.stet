@@ -3,6 +3,11 @@
 // A name can't be empty or hold a slash, or two items could have paths that read the same.
 pub fn is_name(text: Str) -> Bool { not text.is_empty() and not text.has('/') }
 
+// The same test for a proof's strings, which may be longer than any that code can hold.
+pub spec fn are_names(texts: [Text]) -> Bool {
+  every text in texts { text.size > 0 and not text.bytes.has('/') }
+}
+
 // Returns a path's names, from the root down. Spare slashes don't matter.
 pub fn parse(path: Str) -> List<Text> {
   claim result.map(name => name.bytes) == not_empty(path.bytes.parts('/'))
@@ -25,7 +30,7 @@ spec fn not_empty(parts: [[u8]]) -> [[u8]] { parts.filter(part => part.size > 0)
 
 // So different lists of names never give the same text.
 pub proof fn reads_back(names: [Text]) {
-  require names.all(name => is_name(name))
+  require are_names(names)
   claim parse(format(names)) == names
 
   join_splits(names.map(name => name.bytes))

@@ -5,8 +5,12 @@ part of pathtime
 // The item that the events leave at this path.
 spec fn named(events: [Event], names: [Text]) -> Id? {
   name = names.last() else return root
-  wanted = Place { parent: try named(events, names[..names.size - 1]), name }
-  events.first_where(event => meaning.place(events, event.item) == wanted)?.item
+  parent = try named(events, names[..names.size - 1])
+  events.first_where(event => {
+    meaning.place(events, event.item) is some(place)
+      and place.parent == parent
+      and place.name == name
+  })?.item
 }
 
 // The event that a change stands for, if it comes just after `past`. It's none if one of the

@@ -5,7 +5,7 @@
 
 part proofs/tree
 
-import ./path_text { is_name }
+import ./path_text { are_names, is_name }
 import ./period { Period, is_before, sooner }
 import ./timeline { Run, Timeline }
 
@@ -86,7 +86,7 @@ pub fn Tree.children_during(self, parent: Id, period: Period) -> List<Run<Id>> {
 // Whether these names, from the root down, lead to `item` at that moment. This is what "a path
 // names an item" means in every claim, and it doesn't use the index of children.
 pub spec fn Tree.has_path(self, item: Id, names: [Text], at: Moment) -> Bool {
-  claim if result { names.all(name => is_name(name)) }
+  claim if result { are_names(names) }
   decreases names.size
 
   name = names.last() else return item == root
