@@ -1,9 +1,9 @@
-// Checks that questions don't get slower for each item as a history grows.
+// Checks that questions don't get slower for each item as a history grows, whatever goes on in it.
 //
 // Each job is timed once on a large history, and as many times on a small one as makes the same
 // number of events. So the two times are alike unless the work grows faster than the history.
 
-import pathtime { History }
+import pathtime { History, Id, Period }
 
 const small_size = 250
 const scale = 16
@@ -14,26 +14,57 @@ const most_slowdown = 5
 // A busy machine can spoil one timing, but it can't make quadratic work fast.
 const tries = 5
 
+// A project on a shelf gets a new file each day. These may happen too, later each day, except that
+// the project is only removed at the end.
+type Activity = rename_file | remove_file | move_project | rename_project | remove_project
+
+// The file at position n was created on day n.
+data Sample { history: History, files: List<Id> }
+
 fn day(n: Int) -> Moment { Moment.epoch() + 24h * n }
 
-// A project with `size` files moves `size` times between two shelves, and is then removed.
-fn removed_project(size: Int) -> History {
-  var history = History.new()
-  for path in ["/shelf0", "/shelf1", "/shelf0/project"] { _ = history.create(day(0), path) }
-  for n in 0..size { _ = history.create(day(0), "/shelf0/project/file{n}") }
-  for n in 0..size {
-    history.move(day(n + 1), "/shelf{n % 2}/project", "/shelf{(n + 1) % 2}")
+fn sample(activities: [Activity], days: Int) -> Sample {
+  var history = History.new(), files = List<Id>(), shelf = "/shelf0", project = "project"
+  for path in ["/shelf0", "/shelf1", "/shelf0/project"] { _ = history.create(day(-1), path) }
+  for n in 0..days {
+    // A name that's given up each day is used again.
+    var name: Text = if activities.has(:rename_file) { "draft" } else { "file{n}" }
+    files.push(history.create(day(n), "{shelf}/{project}/{name}"))
+    if activities.has(:rename_file) {
+      history.rename(day(n) + 1h, "{shelf}/{project}/{name}", "file{n}")
+      name = "file{n}"
+    }
+
+    if activities.has(:remove_file) { history.remove(day(n) + 2h, "{shelf}/{project}/{name}") }
+    if activities.has(:move_project) {
+      history.move(day(n) + 3h, "{shelf}/{project}", "/shelf{(n + 1) % 2}")
+      shelf = "/shelf{(n + 1) % 2}"
+    }
+
+    if activities.has(:rename_project) {
+      history.rename(day(n) + 4h, "{shelf}/{project}", "project{n}")
+      project = "project{n}"
+    }
   }
 
-  history.remove(day(size + 1), "/shelf{size % 2}/project")
-  history
+  if activities.has(:remove_project) { history.remove(day(days), "{shelf}/{project}") }
+  Sample { history, files }
 }
 
-fn follow_every_file(history: History, size: Int) -> Bool {
-  List.filled_by(size, n => n).all(n => {
-    history.follow("/shelf0/project/file{n}", day(0), day(size + 1))?.whereabouts
-      is some(:removed(_))
-  })
+// Asks each question about each file, apart from `paths`, whose answer grows with the history.
+fn ask_about_files(asked: Sample) -> Bool {
+  history = asked.history
+  for n, file in asked.files {
+    path = history.path_at(file, day(n)) else return false
+    is_right = history.resolve(path, day(n)) == file
+      and history.follow(path, day(n), day(asked.files.size))?.item == file
+      and history.follow(path, day(n), day(-1))?.whereabouts == :not_yet_created
+      and history.lifetime(file)?.from == day(n)
+      and history.under(file, Period.always()).is_empty()
+    if not is_right { return false }
+  }
+
+  true
 }
 
 data WrongAnswer { job: Text }
@@ -48,20 +79,19 @@ fn time_of(job: Str, repeats: Int, is_right: fn() -> Bool) -> Duration {
   Clock.monotonic() - start
 }
 
-fn check_growth(job: Str, with_small: fn() -> Bool, with_large: fn() -> Bool) {
+fn check_growth(job: Str, small: Sample, large: Sample, is_right: fn(Sample) -> Bool) {
   for attempt in 1..=tries {
-    on_small = time_of(job, scale, with_small)
-    on_large = time_of(job, 1, with_large)
+    on_small = time_of(job, scale, () => is_right(small))
+    on_large = time_of(job, 1, () => is_right(large))
     if on_large <= on_small * most_slowdown { return }
     if attempt == tries { fail TooSlow { job, on_small, on_large } }
   }
 }
 
 fn main() {
-  (small, large) = (removed_project(small_size), removed_project(small_size * scale))
-  check_growth(
-    "follow every file of a removed project",
-    () => follow_every_file(small, small_size),
-    () => follow_every_file(large, small_size * scale),
-  )
+  for choice in 0..1 << Activity.all.size {
+    activities = Activity.all.filter(activity => ((choice >> Int(activity)) & 1) == 1)
+    (small, large) = (sample(activities, small_size), sample(activities, small_size * scale))
+    check_growth("ask about each file, with {activities}", small, large, ask_about_files)
+  }
 }
