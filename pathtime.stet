@@ -14,6 +14,7 @@ import json { Json }
 import ./descendants
 import ./events
 import ./journal { Journal, events_of }
+import ./lifetime
 import ./meaning {
   allows, creates, has_ids_to, is_creation, is_new, is_orderly, is_possible, matches, through,
 }
@@ -381,9 +382,8 @@ pub fn History.lifetime(self, item: Id) -> Period? {
     (result is some(period) and period.has(at)) == @lives(item, at)
   }
 
-  found = @spans_of(item)
-  proof spans.chain_covers(found)
-  Period { from: (try found.first()).period.from, until: (try found.last()).period.until }
+  proof meaning.lifetime_shown(@journal.tree, events_of(@journal.log), item)
+  lifetime.of(@journal.tree, item)
 }
 
 // Returns everything that was under `ancestor`, at any depth, at some moment of the period. It
@@ -454,18 +454,11 @@ spec fn History.was_removed(self, item: Id, removal: Removal) -> Bool {
 fn History.removal(self, item: Id) -> Removal? {
   claim if result is some(removal) { @was_removed(item, removal) }
 
-  found = @spans_of(item)
-  proof spans.chain_covers(found)
-  prove if found.last() is some(last) and last.period.until is some(end) {
-    @lives(item, last.period.from)
-      and not @lives(item, end)
-      and (if meaning.removed_at(events_of(@journal.log), item) is some(at) {
-        not @lives(item, at) and at == end
-      } else {
-        false
-      })
-  }
-
-  last = try found.last()
-  Removal { at: try last.period.until, last_path: path_text.format(last.names) }
+  end = try (try @lifetime(item)).until
+  last = period.last_before(end)
+  prove @lives(item, last) and not @lives(item, end)
+  prove meaning.removed_at(events_of(@journal.log), item) is some(at)
+    and not @lives(item, at)
+    and at == end
+  Removal { at: end, last_path: path_text.format(try @journal.tree.locate(item, last).names) }
 }

@@ -7,9 +7,21 @@ pub data Period { from: Moment, until: Moment? = none } where is_before(from, un
 // No Moment comes before this one.
 pub const earliest: Moment = Moment.checked_from_micros(-(1 << 59)) else panic("that is a Moment")
 
+// No Moment comes after this one.
+const latest: Moment = Moment.checked_from_micros(1 << 59) else panic("that is a Moment")
+
 // Whether `at` comes before an end, where none is an end that never comes.
 pub fn is_before(at: Moment, end: Moment?) -> Bool {
   if end is some(until) { at < until } else { true }
+}
+
+// Returns the last moment that comes before an end.
+pub fn last_before(end: Moment?) -> Moment {
+  require is_before(earliest, end)
+
+  claim every at: Moment { is_before(at, end) == (at <= result) }
+
+  if end is some(until) { until - 1us } else { latest }
 }
 
 // Returns the end that comes first.

@@ -92,18 +92,3 @@ pub spec fn are_true(tree: Tree, item: Id, spans: [Span]) -> Bool {
     }
   }
 }
-
-// A chain covers all the time from its start to its end.
-pub proof fn chain_covers(spans: [Span]) {
-  require is_chain(spans)
-  claim every at: Moment {
-    spans.any(span => span.period.has(at))
-      == (spans.size > 0
-        and spans[0].period.from <= at
-        and is_before(at, spans[spans.size - 1].period.until))
-  }
-
-  decreases spans.size
-
-  if spans.size > 1 { chain_covers(spans[..spans.size - 1]) }
-}

@@ -1,6 +1,6 @@
 // Values that change over time.
 
-import ./period { Period, is_before, sooner }
+import ./period { Period, earliest, is_before, sooner }
 
 // From `at` until the next entry, the value is `value`.
 data Entry<V> { at: Moment, value: V? }
@@ -36,6 +36,16 @@ pub fn Timeline.next_change(self, at: Moment) -> Moment? {
   }
 
   @entries.get(@count_through(at))?.at
+}
+
+// Returns the moment since which the value at `at` has been the same.
+pub fn Timeline.last_change(self, at: Moment) -> Moment {
+  claim result <= at
+  claim every earlier: Moment {
+    if result <= earlier <= at { @get(earlier) == @get(at) }
+  }
+
+  @entries.get(@count_through(at) - 1)?.at else earliest
 }
 
 // Adds each value from that period to `runs`, oldest first, with the part of the period that it

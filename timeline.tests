@@ -13,6 +13,10 @@ test "a timeline agrees with a value for each second" (settings: List<(Small, Bo
     next = model[n..].find_where(later => later != value)
     expect timeline.get(second(u8(n))) == value
     expect timeline.next_change(second(u8(n))) == next.map(gap => second(u8(n + gap)))
+
+    since = (model[..n].find_last_where(earlier => earlier != value) else -1) + 1
+    expect timeline.last_change(second(u8(n)))
+      == if since == 0 and value is none { earliest } else { second(u8(since)) }
   }
 }
 

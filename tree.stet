@@ -6,7 +6,7 @@
 part proofs/tree
 
 import ./path_text { are_names, is_name }
-import ./period { Period, is_before, sooner }
+import ./period { Period, earliest, is_before, sooner }
 import ./timeline { Run, Timeline }
 
 pub type Id = distinct Int
@@ -210,6 +210,31 @@ pub fn Tree.is_within(self, item: Id, ancestor: Id, at: Moment) -> Bool {
   true
 }
 
+// Returns the moment since which neither the item nor anything above it has changed its place.
+pub fn Tree.settled_since(self, item: Id, at: Moment) -> Moment {
+  claim result <= at
+  claim every earlier: Moment {
+    if result <= earlier <= at { @reaches(item, root, earlier) == @reaches(item, root, at) }
+  }
+
+  var current = item, since = @last_move(item, at)
+  while @place(current, at) is some(place) {
+    invariant since <= at and every earlier: Moment {
+      if since <= earlier <= at {
+        @place(current, earlier) == @place(current, at)
+          and @reaches(item, root, earlier) == @reaches(current, root, earlier)
+      }
+    }
+
+    proof climb_always(self, current, root)
+    current = place.parent
+    since = max(since, @last_move(current, at))
+  }
+
+  proof climb_always(self, current, root)
+  since
+}
+
 // Puts an item in a place from `from` onward, or takes it out of the tree if that's none. The place
 // has to be vacant or the item's own, and neither it nor the item may have a later change.
 pub fn Tree.put(edit self, item: Id, from: Moment, target: Place?) {
@@ -249,6 +274,16 @@ fn Tree.next_move(self, item: Id, at: Moment) -> Moment? {
   }
 
   (try @places.get(item)).next_change(at)
+}
+
+// Returns the moment since which the item has had the place that it has at `at`.
+fn Tree.last_move(self, item: Id, at: Moment) -> Moment {
+  claim result <= at
+  claim every earlier: Moment {
+    if result <= earlier <= at { @place(item, earlier) == @place(item, at) }
+  }
+
+  (@places.get(item) else return earliest).last_change(at)
 }
 
 fn Tree.stays_vacant(self, place: Place, from: Moment) -> Bool {

@@ -43,6 +43,14 @@ test "an item that's removed as it's created never has a path" {
   expect history.paths(item).is_empty() and history.lifetime(item) is none
 }
 
+test "an item that's moved into a folder that only lasts for that moment goes with it" {
+  var history = history_of(["/x"])
+  _ = history.create(day(2), "/passing")
+  history.move(day(2), "/x", "/passing")
+  history.remove(day(2), "/passing")
+  expect history.lifetime(item_at(history, "/x")) == days(1, 2)
+}
+
 test "the root has always existed, and an unknown id never has" {
   history = history_of(["/a"])
   expect history.paths(root) == [Span { path: "/", period: Period.always() }]
@@ -60,4 +68,8 @@ test "changes can be dated at the first and last moments" {
     Span { path: "/a", period: Period { from: first, until: last } },
     Span { path: "/b", period: Period { from: last } },
   ]
+
+  expect history.lifetime(item) == Period.always()
+  history.remove(last, "/b")
+  expect history.lifetime(item) == Period { from: first, until: last }
 }
