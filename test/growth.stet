@@ -67,6 +67,12 @@ fn ask_about_files(asked: Sample) -> Bool {
   true
 }
 
+// Each file is on a shelf for its own day only, so the answer is no larger than the history.
+fn search_a_shelf(asked: Sample) -> Bool {
+  shelf = asked.history.resolve("/shelf0", day(0)) else return false
+  asked.history.under(shelf, Period.always()).size == 1 + asked.files.size / 2
+}
+
 data WrongAnswer { job: Text }
 data TooSlow { job: Text, on_small: Duration, on_large: Duration }
 
@@ -94,4 +100,8 @@ fn main() {
     (small, large) = (sample(activities, small_size), sample(activities, small_size * scale))
     check_growth("ask about each file, with {activities}", small, large, ask_about_files)
   }
+
+  busy: List<Activity> = [:remove_file, :move_project]
+  (small, large) = (sample(busy, small_size), sample(busy, small_size * scale))
+  check_growth("search a shelf that a busy project often visits", small, large, search_a_shelf)
 }
