@@ -67,10 +67,10 @@ fn ask_about_files(asked: Sample) -> Bool {
   true
 }
 
-// Each file is on a shelf for its own day only, so the answer is no larger than the history.
-fn search_a_shelf(asked: Sample) -> Bool {
-  shelf = asked.history.resolve("/shelf0", day(0)) else return false
-  asked.history.under(shelf, Period.always()).size == 1 + asked.files.size / 2
+// Searches a folder over all time. Every file of an even day starts out in it.
+fn search(asked: Sample, path: Str) -> Bool {
+  folder = asked.history.resolve(path, day(0)) else return false
+  asked.history.under(folder, Period.always()).size >= asked.files.size / 2
 }
 
 data WrongAnswer { job: Text }
@@ -99,9 +99,14 @@ fn main() {
     activities = Activity.all.filter(activity => ((choice >> Int(activity)) & 1) == 1)
     (small, large) = (sample(activities, small_size), sample(activities, small_size * scale))
     check_growth("ask about each file, with {activities}", small, large, ask_about_files)
-  }
+    for path in ["/", "/shelf0", "/shelf0/project"] {
+      // If the files stay, each comes to the shelf at every visit, so the answer itself is
+      // quadratic.
+      if path == "/shelf0" and activities.has(:move_project) and not activities.has(:remove_file) {
+        continue
+      }
 
-  busy: List<Activity> = [:remove_file, :move_project]
-  (small, large) = (sample(busy, small_size), sample(busy, small_size * scale))
-  check_growth("search a shelf that a busy project often visits", small, large, search_a_shelf)
+      check_growth("search {path}, with {activities}", small, large, asked => search(asked, path))
+    }
+  }
 }
