@@ -7,6 +7,7 @@
 part proofs/crossings, proofs/stays
 
 import ./period { Period, is_before }
+import ./rosters { Rosters }
 import ./timeline { Run }
 import ./tree { Id, Levels, Tree }
 
@@ -31,7 +32,7 @@ pub fn of(tree: Tree, ancestor: Id, period: Period) -> List<Descendant> {
 
   claim is_tidy(result)
 
-  var stays = Stays()
+  var stays = Stays(), rosters = Rosters.new()
   spec var now = period.from
   all = crossings(tree, ancestor, period)
   spec search = Search { tree, ancestor, period }
@@ -44,10 +45,11 @@ pub fn of(tree: Tree, ancestor: Id, period: Period) -> List<Descendant> {
     // The record is right before `now`. Whatever is wrong at `now` has a crossing still to come, or
     // is under something that has.
     invariant is_settled(search, stays, now) and is_explained(search, stays, all, done, now)
+    invariant rosters.are_right(tree, period, now)
 
     proof if now < crossing.at { advances(search, stays, all, done, now, crossing.at) }
     spec now = crossing.at
-    spread(tree, ancestor, period, edit stays, crossing)
+    spread(tree, ancestor, period, edit stays, edit rosters, crossing)
   }
 
   proof right_until(search, stays, all, all.size, now, none)
@@ -55,13 +57,22 @@ pub fn of(tree: Tree, ancestor: Id, period: Period) -> List<Descendant> {
 }
 
 // Brings an item up to date at its crossing, along with whatever it has taken in or out with it.
-fn spread(tree: Tree, ancestor: Id, period: Period, edit stays: Stays, crossing: Crossing) {
+fn spread(
+  tree: Tree,
+  ancestor: Id,
+  period: Period,
+  edit stays: Stays,
+  edit rosters: Rosters,
+  crossing: Crossing,
+) {
   spec search = Search { tree, ancestor, period }
 
   proved require tree.has_no_cycles() and period.has(crossing.at) and crossing.item != ancestor
   proved require is_settled(search, stays, crossing.at)
+  proved require rosters.are_right(tree, period, crossing.at)
 
   claim is_settled(search, stays, crossing.at)
+  claim rosters.are_right(tree, period, crossing.at)
   claim every item: Id { is_no_worse(search, old stays, stays, crossing, item) }
 
   at = crossing.at
@@ -82,14 +93,12 @@ fn spread(tree: Tree, ancestor: Id, period: Period, edit stays: Stays, crossing:
     if not mark(proof_only(search), edit stays, item, rest, is_inside) { continue }
 
     proof children_follow(search, item, at)
-    children = tree.children_during(item, Period.instant(at))
+    children = rosters.children(tree, period, item, at)
     for done, child in children {
-      invariant waiting.is_prefix_of(pending)
-        and every i in 0..done { pending.has(children[i].value) }
+      invariant waiting.is_prefix_of(pending) and every i in 0..done { pending.has(children[i]) }
       invariant every other in pending { is_under(tree, other, ancestor, at) == is_inside }
 
-      prove child.period.has(child.period.from)
-      pending.push(child.value)
+      pending.push(child)
     }
 
     prove every other: Id {
