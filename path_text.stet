@@ -1,7 +1,11 @@
 // Paths as text, such as "/Sales/EMEA".
 
 // A name can't be empty or hold a slash, or two items could have paths that read the same.
-pub fn is_name(text: Str) -> Bool { not text.is_empty() and not text.has('/') }
+pub fn is_name(text: Str) -> Bool {
+  claim result == are_names([text])
+
+  not text.is_empty() and not text.has('/')
+}
 
 // The same test for a proof's strings, which may be longer than any that code can hold.
 pub spec fn are_names(texts: [Text]) -> Bool {

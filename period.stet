@@ -35,6 +35,10 @@ pub fn sooner(a: Moment?, b: Moment?) -> Moment? {
 
 // Returns none unless `from` is before `until`.
 pub fn Period.between(from: Moment, until: Moment) -> Period? {
+  claim every at: Moment {
+    (result is some(period) and period.has(at)) == (from <= at < until)
+  }
+
   if from < until { Period { from, until } } else { none }
 }
 
