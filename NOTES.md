@@ -3,6 +3,13 @@
 ## Open questions
 SPEC.md is silent on these. Each has the answer that the package gives today.
 
+- **If a backdated change shows that a path was reused, which item did a later change mean?** The
+  one that had the path when that change was recorded. Record "create /a" on day 1 and "remove /a"
+  on day 4, and then backdate "rename /a to b" to day 2 and "create /a" to day 3. It's /b that goes
+  on day 4, with no refusal. The same four changes in date order, or in one batch, remove the new
+  /a. If changes come from logs that arrive out of order, that gives one item another's change,
+  against the spirit of rule 2. The alternatives are to refuse the backdated change, or to read the
+  later paths again. Both need each event to keep its path, which changes what's saved.
 - **May changes arrive out of date order?** Yes. A backdated change is accepted if it's valid on its
   date and every later change still is. Later changes stay with the items that they were recorded
   for, even if those items' paths now read differently.
@@ -11,6 +18,11 @@ SPEC.md is silent on these. Each has the answer that the package gives today.
 - **Is "a given ancestor" an item or a path?** An item, so the search follows it through its own
   renames and moves, and never strays into another item that later took its name.
 - **When is "now"?** The caller says, since changes may be dated in the future.
+- **Should an empty name in a path be refused?** It's ignored, like any spare slash. So if `name` is
+  empty, removing "/Sales/{name}" removes Sales and all that's in it.
+- **Should depth be limited?** It isn't. Each event costs time for each level above its item, so a
+  saved history that's one long chain takes quadratic time to read or search. That matters only if
+  histories come from someone who isn't trusted.
 
 ## Rules that must always hold
 1. At any moment, a path names at most one item.

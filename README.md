@@ -46,10 +46,12 @@ demo/main.stet is a longer example.
 - A change takes effect at its own moment, and its paths are read as they stood just before it.
   Changes with the same moment apply in the order they were recorded, and queries see only the
   outcome. So two items can trade names at one moment, by way of a spare name.
-- A change may be backdated, as long as every later change is still possible.
+- A change may be backdated, as long as every later change is still possible. Later changes
+  stay with the items that they were recorded for, even if their paths now name other items. So if
+  your changes come from logs, record them in date order or in one batch.
 - An impossible change fails with a `Refusal`, which says what and why, and changes nothing.
 - Paths look like `/Sales/EMEA`. A name is any text that isn't empty and has no slash, and is
-  compared exactly. For a name such as "A/V", use `percent_encode()`.
+  compared exactly. If a name may be like "A/V", pass every name through `percent_encode()`.
 
 ## Asking
 
@@ -70,14 +72,19 @@ A `Period` includes its `from` and not its `until`, which is none if it has no e
 
 `json.encode(history)` and `bytes.encode(history)` write one event for each change. Reading them back
 checks every event and keeps the ids. To keep them elsewhere, use `history.events()` and
-`History.from_events(events)`.
+`History.from_events(events)`. Keep their order too, since it decides between events with the same
+moment.
 
 ## Cost
 
-Recording the latest change, or looking up a path, takes a few lookups for each level of the path,
-however many descendants the item has. A backdated change also replays all the later ones, so give
-many that are out of order to `record_all`, which replays them once. In one run with a million files,
-recording them all, following them all and searching them all each took about two seconds.
+Recording the latest change takes a few lookups for each level of the path, however many descendants
+the item has. So do `resolve`, `follow`, `path_at` and `lifetime`, however many paths it has had. A
+backdated change also replays all the later ones, so give many that are out of order to
+`record_all`, which replays them once. `under` looks at every name that was ever used in each folder
+that it searches, however short the period.
+
+In one run with a million files, recording them all, following them all and searching them all each
+took about two seconds. Depth adds up: reading back a chain of 10,000 nested items took as long.
 
 ## What's proved
 
@@ -95,6 +102,8 @@ was read back.
 - An accepted change alters no item's path at any moment before its date.
 - A refusal leaves the same events, the same paths at every moment, and the same next id.
 - A reused name never joins two items' histories: each creation gets an id that no item has had.
+  That doesn't say which item you meant by a change, if you then backdate a reuse of its path (see
+  Recording, above).
 - `from_events` accepts exactly the lists that could have happened and whose ids run from 1. Given a
   history's `events`, it returns one with the same events, paths and next id.
 
@@ -116,11 +125,12 @@ was read back.
 - They cover calls that return or refuse. That no call panics or runs forever is only tested. A few
   internal checks still run, and would panic at a bug.
 - meaning.stet and recording.stet define what an event and a change mean, and which are possible.
-  The code and the claims share the test for a valid name, and for whether a period has a moment.
   That those definitions are the right ones is only tested.
 - Also only tested: which reason and subject a refusal gives, and its message; writing events as JSON
   or bytes and reading them; that a history is `==` to its old self after a refusal or after being
-  read back; and the costs above.
+  read back; that a program that imports the package can be released; and that lookups and
+  searches don't slow down faster than the history and the answer grow. The other costs are only
+  measured.
 
 The main tests compare random histories with a plain model that keeps each whole path as text. They
 use backdated changes and batches, dates from a microsecond to centuries apart, names that differ

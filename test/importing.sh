@@ -28,7 +28,8 @@ expect_release <<END
 false 2
 END
 
-awk '/^```stet/ { inside = 1; next } /^```/ { inside = 0 } inside' "$package/README.md" > src/main.stet
+awk '/^```stet/ { inside = 1; next } /^```/ { inside = 0 } inside' "$package/README.md" \
+  > src/main.stet
 expect_release <<END
 now at /Revenue/EMEA
 /Sales/EMEA from 2019-01-01T00:00:00.000Z
