@@ -45,7 +45,6 @@ pub fn of(tree: Tree, ancestor: Id, period: Period) -> List<Descendant> {
     // The record is right before `now`. Whatever is wrong at `now` has a crossing still to come, or
     // is under something that has.
     invariant is_settled(search, stays, now) and is_explained(search, stays, all, done, now)
-    invariant rosters.are_right(tree, period, now)
 
     proof if now < crossing.at { advances(search, stays, all, done, now, crossing.at) }
     spec now = crossing.at

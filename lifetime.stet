@@ -50,6 +50,7 @@ fn end(tree: Tree, item: Id, from: Moment) -> Moment? {
 
   var gone: Moment? = none
   while not tree.is_within(item, root, last_before(gone)) {
+    // Each step back only passes moments when the item was gone.
     invariant every at: Moment {
       if tree.reaches(item, root, at) { is_before(at, gone) }
     }

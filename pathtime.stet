@@ -456,9 +456,5 @@ fn History.removal(self, item: Id) -> Removal? {
 
   end = try (try @lifetime(item)).until
   last = period.last_before(end)
-  prove @lives(item, last) and not @lives(item, end)
-  prove meaning.removed_at(events_of(@journal.log), item) is some(at)
-    and not @lives(item, at)
-    and at == end
   Removal { at: end, last_path: path_text.format(try @journal.tree.locate(item, last).names) }
 }

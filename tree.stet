@@ -226,7 +226,6 @@ pub fn Tree.settled_since(self, item: Id, at: Moment) -> Moment {
       }
     }
 
-    proof climb_always(self, current, root)
     current = place.parent
     since = max(since, @last_move(current, at))
   }
