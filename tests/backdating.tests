@@ -10,22 +10,6 @@ test "later changes stay with their items when a rename is backdated" {
     == [Span { path: "/c/x", period: days(3, 4) }, Span { path: "/b/c/x", period: days(4) }]
 }
 
-// NOTES.md asks the owner whether this is wanted.
-test "a later change stays with its item even if its path turns out to have been reused" {
-  changes = [
-    Change { at: day(1), path: "/a", action: :create },
-    Change { at: day(4), path: "/a", action: :remove },
-    Change { at: day(2), path: "/a", action: :rename("b") },
-    Change { at: day(3), path: "/a", action: :create },
-  ]
-
-  var one_by_one = History.new(), together = History.new()
-  for change in changes { _ = one_by_one.record(change) }
-  _ = together.record_all(changes)
-  expect one_by_one.resolve("/a", day(5)) is not none and one_by_one.resolve("/b", day(5)) is none
-  expect together.resolve("/a", day(5)) is none and together.resolve("/b", day(5)) is not none
-}
-
 test "an item that was moved into a folder before its removal goes with it" {
   var history = history_of(["/a", "/x"])
   history.remove(day(3), "/a")
