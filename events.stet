@@ -6,12 +6,30 @@ import ./meaning
 import ./path_text
 import ./tree { Id, Place, Tree, root }
 
-// A change as it's stored. It refers to items by id, so its meaning doesn't depend on their paths.
-pub data Event { at: Moment, item: Id, effect: Effect }
+// A change as it's stored. It refers to items by id, so its effect doesn't depend on their paths.
+//
+// It also keeps the paths that were given for those items: `item_path` unless it's a creation, and
+// `parent_path` for a creation or a move. `from_events` fills in any that are left out.
+pub data Event {
+  at: Moment,
+  item: Id,
+  effect: Effect,
+  item_path: Text? = none,
+  parent_path: Text? = none,
+}
 
 pub Event is Json, Bytes { is_saved = true }
 
 pub type Effect = created(Place) | renamed(Text) | moved(Id) | removed
+
+// Returns the item that a creation or a move puts its item in.
+pub fn new_parent(event: Event) -> Id? {
+  match event.effect {
+    :created(place) => place.parent
+    :moved(parent) => parent
+    :renamed(_) | :removed => none
+  }
+}
 
 pub table Reason | message: Str {
   no_such_item   | "the item doesn't exist at that time"

@@ -175,18 +175,44 @@ fn event_for(journal: Journal, new_id: Id, change: Change) -> Event fails Reason
 
   at = change.at
   var names = path_text.parse(change.path)
+  var parent_path: Text? = none
   effect: Effect = match change.action {
     :create => {
       name = names.pop() else fail :is_root
       parent = look_up(journal, names, at) else fail :no_such_parent
-      return Event { at, item: new_id, effect: :created(Place { parent, name }) }
+      parent_path = path_text.format(names)
+      return Event { at, item: new_id, effect: :created(Place { parent, name }), parent_path }
     }
     :rename(name) => :renamed(name)
-    :move(parent) => :moved(look_up(journal, path_text.parse(parent), at) else fail :no_such_parent)
+    :move(parent) => {
+      parent_names = path_text.parse(parent)
+      parent_path = path_text.format(parent_names)
+      :moved(look_up(journal, parent_names, at) else fail :no_such_parent)
+    }
     :remove => :removed
   }
 
-  Event { at, item: look_up(journal, names, at) else fail :no_such_item, effect }
+  item = look_up(journal, names, at) else fail :no_such_item
+  Event { at, item, effect, item_path: path_text.format(names), parent_path }
+}
+
+// Fills in the paths that an event lacks, with those that its items have just before it.
+fn with_paths(journal: Journal, event: Event) -> Event {
+  var filled = copy event
+  if event.item_path is none and event.effect is not :created(_) {
+    filled.item_path = path_of(journal, event.item, event.at)
+  }
+
+  if event.parent_path is none and events.new_parent(event) is some(parent) {
+    filled.parent_path = path_of(journal, parent, event.at)
+  }
+
+  filled
+}
+
+// Returns an item's path as it stands after all the journal's events.
+fn path_of(journal: Journal, item: Id, at: Moment) -> Text? {
+  path_text.format(try journal.tree.locate(item, at).names)
 }
 
 // Resolves a path as it stands after all the journal's events.

@@ -106,7 +106,8 @@ pub fn History.new() -> History {
   History { journal: Journal.new(), created_count: 0 }
 }
 
-// Rebuilds a history from what `events` returned, with the same ids.
+// Rebuilds a history from what `events` returned, with the same ids. An event that lacks its paths
+// counts as given with those that its items have just before it.
 pub fn History.from_events(saved: [Event]) -> History fails Refusal {
   spec by_date = saved.sorted_by(event => event.at)
 
@@ -137,7 +138,9 @@ pub fn History.from_events(saved: [Event]) -> History fails Refusal {
       created.add(event.item)
     }
 
-    reapply(edit rebuilt, event)
+    rebuilt.append(with_paths(rebuilt, event)) catch reason {
+      fail Refusal { subject: :event(event), reason }
+    }
   }
 
   History { journal: rebuilt, created_count }

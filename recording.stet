@@ -25,18 +25,27 @@ spec fn event_meant(past: [Event], change: Change, new_id: Id) -> Event? {
   }
 
   names = path_text.parse(change.path)
-  effect: Effect = match change.action {
+  (effect, parent_path): (Effect, Text?) = match change.action {
     :create => {
       name = try names.last()
-      parent = try named(past, names[..names.size - 1])
-      return Event { at: change.at, item: new_id, effect: :created(Place { parent, name }) }
+      above = names[..names.size - 1]
+      return Event {
+        at: change.at,
+        item: new_id,
+        effect: :created(Place { parent: try named(past, above), name }),
+        parent_path: path_text.format(above),
+      }
     }
-    :rename(name) => :renamed(name)
-    :move(parent) => :moved(try named(past, path_text.parse(parent)))
-    :remove => :removed
+    :rename(name) => (:renamed(name), none)
+    :move(parent) => {
+      above = path_text.parse(parent)
+      (:moved(try named(past, above)), path_text.format(above))
+    }
+    :remove => (:removed, none)
   }
 
-  Event { at: change.at, item: try named(past, names), effect }
+  item_path = path_text.format(names)
+  Event { at: change.at, item: try named(past, names), effect, item_path, parent_path }
 }
 
 // The event that a change adds to a history, whose later events don't affect its paths.

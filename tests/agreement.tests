@@ -78,7 +78,13 @@ fn record(edit history: History, changes: [Change]) -> List<Id> fails Refusal {
 }
 
 fn event_for(fact: Fact) -> Event {
-  Event { at: tick(fact.tick), item: fact.item, effect: fact.effect }
+  Event {
+    at: tick(fact.tick),
+    item: fact.item,
+    effect: fact.effect,
+    item_path: fact.item_path.map(path => shown(path)),
+    parent_path: fact.parent_path.map(path => shown(path)),
+  }
 }
 
 fn is_justified(refusal: Refusal, objection: Objection) -> Bool {
@@ -251,6 +257,13 @@ test "damaged events are read back only if the model accepts them" (seed: u32) {
 
   for _ in 0..10 {
     var facts = original.in_date_order(), objection: Objection? = none
+
+    // None, half or all of them lose their paths, like events from an earlier release.
+    halves = rng.below(3)
+    for edit fact in facts {
+      if rng.below(2) < halves { fact = Fact { ..fact, item_path: none, parent_path: none } }
+    }
+
     for _ in 0..rng.between(1, 2) { damage(edit rng, edit facts, names) }
     expected: Model? = Model.from_facts(facts) catch found {
       objection = found

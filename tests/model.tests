@@ -6,7 +6,8 @@ import pathtime { Action, Effect, Id, Place, Reason }
 // Its paths have no spare slashes, so the root's is empty.
 pub data Request { tick: Int, path: Text, action: Action }
 
-pub data Fact { tick: Int, item: Id, effect: Effect }
+// Its paths are the ones that its request was given for the item and for the parent.
+pub data Fact { tick: Int, item: Id, effect: Effect, item_path: Text?, parent_path: Text? }
 
 // The first thing in date order that's impossible, and all that's wrong with it. The package may
 // give any of those reasons.
@@ -35,7 +36,24 @@ pub fn Model.from_facts(facts: [Fact]) -> Model fails Objection {
   }
 
   _ = replay(facts)
-  model
+  Model { facts: List.filled_by(sorted.size, n => with_paths(replay(sorted[..n]), sorted[n])) }
+}
+
+// A fact with no paths counts as given with the ones that it has in this history.
+fn with_paths(paths: Map<Id, Text>, fact: Fact) -> Fact {
+  Fact {
+    ..fact,
+    item_path: fact.item_path else paths.get(fact.item),
+    parent_path: fact.parent_path else parent_of(fact).map(parent => paths[parent]),
+  }
+}
+
+fn parent_of(fact: Fact) -> Id? {
+  match fact.effect {
+    :created(place) => place.parent
+    :moved(parent) => parent
+    else => none
+  }
 }
 
 pub fn Model.item_count(self) -> Int { @facts.count(is_creation) }
@@ -84,7 +102,13 @@ fn Model.fact_for(self, request: Request, paths: Map<Id, Text>) -> Fact fails Ob
     :remove => :removed
   }
 
-  Fact { tick: request.tick, item, effect }
+  (item_path, parent_path): (Text?, Text?) = match request.action {
+    :create => (none, parent)
+    :move(new_parent) => (request.path, new_parent)
+    else => (request.path, none)
+  }
+
+  Fact { tick: request.tick, item, effect, item_path, parent_path }
 }
 
 pub fn owner(paths: Map<Id, Text>, path: Str) -> Id? {
@@ -112,11 +136,11 @@ fn replay(facts: [Fact]) -> Map<Id, Text> fails Objection {
 
 // Returns all that makes a fact impossible.
 fn faults(paths: Map<Id, Text>, fact: Fact) -> List<Reason> {
-  (parent, name): (Id?, Text?) = match fact.effect {
-    :created(place) => (place.parent, place.name)
-    :renamed(name) => (none, name)
-    :moved(parent) => (parent, none)
-    :removed => (none, none)
+  parent = parent_of(fact)
+  name: Text? = match fact.effect {
+    :created(place) => place.name
+    :renamed(name) => name
+    else => none
   }
 
   var reasons = List<Reason>()

@@ -38,12 +38,54 @@ const first_bytes =
     + "3016df300041611c0060d71d1402c15645823016df300041621c00c0ae3b2801c1027d41631c002086593c01c1411e02"
     + "1c00805d775002c02cc0"
 
-test "a history is still saved and read as the first release did it" {
+test "what the first release saved is read with the paths that it had" {
   history = eventful_history()
   expect json.decode<History>(first_json) == history
   expect bytes.try_decode<History>(codec.from_hex(first_bytes) else panic("it's hex")) == history
-  expect json.encode(history) == first_json.replace("\n", "")
-  expect codec.hex(bytes.encode(history)) == first_bytes
+}
+
+// What's written for it now that events keep their paths.
+const current_json = """
+  [\{"at":"1970-01-01T00:00:00.000Z","item":3,"effect":\{"created":\{"parent":0,"name":"backdated"}},
+  "parent_path":"/"},
+  \{"at":"1970-01-02T00:00:00.000Z","item":1,"effect":\{"created":\{"parent":0,"name":"a"}},
+  "parent_path":"/"},
+  \{"at":"1970-01-02T00:00:00.000Z","item":2,"effect":\{"created":\{"parent":0,"name":"b"}},
+  "parent_path":"/"},
+  \{"at":"1970-01-03T00:00:00.000Z","item":1,"effect":\{"renamed":"c"},"item_path":"/a"},
+  \{"at":"1970-01-04T00:00:00.000Z","item":1,"effect":\{"moved":2},"item_path":"/c",
+  "parent_path":"/b"},
+  \{"at":"1970-01-05T00:00:00.000Z","item":2,"effect":"removed","item_path":"/b"}]
+  """
+
+const current_bytes =
+  "a605ad4246510e67deac3ae300e0412f03c15645823016df3000496261636b64617465641c0060d71d14e041"
+    + "2f01c15645823016df300041611c0060d71d14e0412f02c15645823016df300041621c00c0ae3b28422f61e0"
+    + "01c1027d41631c002086593c422f63422f6201c1411e021c00805d7750422f62e002c02cc0"
+
+test "a history is saved with the paths that its changes were given" {
+  history = eventful_history()
+  expect json.encode(history) == current_json.replace("\n", "")
+  expect codec.hex(bytes.encode(history)) == current_bytes
+}
+
+test "an event keeps its paths as first given, apart from spare slashes" {
+  var history = history_of(["/a", "/b"])
+  history.move(day(3), "a/", "//b")
+  history.rename(day(2), "/a", "c")
+  moved = History.from_events(history.events()).events()[3]
+  expect moved.item_path == "/a" and moved.parent_path == "/b"
+}
+
+test "an event with no paths gets those from just before it, even within a moment" {
+  var history = history_of(["/a", "/b"])
+  history.rename(day(1), "/a", "c")
+  history.move(day(1), "/c", "/b")
+  _ = history.create(day(1), "/b/c/x")
+  history.remove(day(1), "/b/c")
+  bare =
+    history.events().map(event => Event { at: event.at, item: event.item, effect: event.effect })
+  expect History.from_events(bare) == history
 }
 
 test "any moment reads back" (at: Moment) {
