@@ -39,6 +39,7 @@ pub table Reason | message: Str {
   inside_itself  | "an item can't be moved inside itself"
   is_root        | "the root can't be changed"
   bad_id         | "the ids of created items have to run from 1, with none skipped or repeated"
+  path_reused    | "a path that was given for that change would name another item"
 }
 
 // An event that has been applied, and the place that its item had just before.

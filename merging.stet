@@ -161,7 +161,28 @@ fn reapply_all(edit journal: Journal, later: [Event]) fails Refusal {
 fn reapply(edit journal: Journal, event: Event) fails Refusal {
   proved require is_new(events_of(journal.log), event)
 
-  journal.append(event) catch reason { fail Refusal { subject: :event(event), reason } }
+  {
+    check_paths(journal, event)
+    journal.append(event)
+  } catch reason {
+    fail Refusal { subject: :event(event), reason }
+  }
+}
+
+// Fails if a path that an event was given has come to name another item, since there's then no
+// telling which was meant. A path that names nothing leaves no such doubt.
+fn check_paths(journal: Journal, event: Event) fails Reason {
+  if event.effect is not :created(_) { check_path(journal, event.item_path, event.item, event.at) }
+  if events.new_parent(event) is some(parent) {
+    check_path(journal, event.parent_path, parent, event.at)
+  }
+}
+
+fn check_path(journal: Journal, given: Text?, item: Id, at: Moment) fails Reason {
+  path = given else return
+  if look_up(journal, path_text.parse(path), at) is some(holder) and holder != item {
+    fail :path_reused
+  }
 }
 
 // Looks up the items that a change's paths name.

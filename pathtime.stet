@@ -46,8 +46,8 @@ pub type Action = create | rename(Text) | move(Text) | remove
 // What couldn't be done, and why. The history is left as it was.
 pub data Refusal { subject: Subject, reason: Reason }
 
-// `event` is one that was recorded before. Either a backdated change would make it impossible, or
-// it was given to `from_events`.
+// `event` is one that was recorded before. Either a backdated change would make it impossible or
+// put another item at one of its paths, or it was given to `from_events`.
 pub type Subject = change(Change) | event(Event)
 
 Refusal is Shown {
@@ -138,7 +138,10 @@ pub fn History.from_events(saved: [Event]) -> History fails Refusal {
       created.add(event.item)
     }
 
-    rebuilt.append(with_paths(rebuilt, event)) catch reason {
+    {
+      check_paths(rebuilt, event)
+      rebuilt.append(with_paths(rebuilt, event))
+    } catch reason {
       fail Refusal { subject: :event(event), reason }
     }
   }

@@ -143,6 +143,13 @@ fn faults(paths: Map<Id, Text>, fact: Fact) -> List<Reason> {
     else => none
   }
 
+  // This reason is given whatever else is wrong.
+  if not is_creation(fact) and names_another(paths, fact.item_path, fact.item) {
+    return [:path_reused]
+  }
+
+  if parent is some(id) and names_another(paths, fact.parent_path, id) { return [:path_reused] }
+
   var reasons = List<Reason>()
   if fact.item == Id(0) { reasons.push(:is_root) }
   if not is_creation(fact) and not paths.has(fact.item) { reasons.push(:no_such_item) }
@@ -154,6 +161,10 @@ fn faults(paths: Map<Id, Text>, fact: Fact) -> List<Reason> {
   }
 
   reasons
+}
+
+fn names_another(paths: Map<Id, Text>, given: Text?, item: Id) -> Bool {
+  paths.any((other, path) => other != item and given == path)
 }
 
 // The path that a fact gives its item, which is none for a removal.
