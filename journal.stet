@@ -1,11 +1,12 @@
 // The events in date order, and the tree that they make.
 
 import ./events { Event, Reason, Step }
-import ./meaning { allows, is_new, is_possible, shows }
+import ./meaning { allows, fits_paths, is_new, is_possible, shows }
 import ./tree { Tree }
 
 pub type Journal { pub readonly tree: Tree, pub readonly log: List<Step> }
-  // Each event was possible when it happened, and no two creations have the same id.
+  // Each event was possible when it happened, none of its paths named another item then, and no two
+  // creations have the same id.
   claim is_possible(events_of(@log))
   // At every moment, each item is where the events up to then leave it.
   claim shows(@tree, events_of(@log))
@@ -29,7 +30,7 @@ pub fn Journal.events(self) -> List<Event> {
 
 // Adds an event after all the others.
 pub fn Journal.append(edit self, event: Event) fails Reason {
-  proved require is_new(events_of(@log), event)
+  proved require is_new(events_of(@log), event) and fits_paths(events_of(@log), event)
 
   claim succeeds == allows(events_of(old @log), event)
   claim if succeeds { events_of(@log) == events_of(old @log) + [event] } else { @log == old @log }

@@ -45,6 +45,15 @@ spec fn reaches_in(events: [Event], levels: Int, item: Id, ancestor: Id) -> Bool
   levels > 0 and reaches_in(events, levels - 1, found.parent, ancestor)
 }
 
+// The item that the events leave at this path.
+pub spec fn named(events: [Event], names: [Text]) -> Id? {
+  name = names.last() else return root
+  parent = try named(events, names[..names.size - 1])
+  events.first_where(event => {
+    place(events, event.item) is some(found) and found.parent == parent and found.name == name
+  })?.item
+}
+
 pub spec fn is_creation(event: Event) -> Bool { event.effect is :created(_) }
 
 pub spec fn creates(events: [Event], item: Id) -> Bool {
@@ -89,13 +98,42 @@ pub spec fn allows(events: [Event], event: Event) -> Bool {
     and every other: Id { other == event.item or place(events, other) != target }
 }
 
-// Whether these events could have happened, in this order.
+// The item that a creation or a move was given as the parent.
+pub spec fn parent_given(event: Event) -> Id? {
+  if event.effect is :created(first) { return first.parent }
+  if event.effect is :moved(parent) { parent } else { none }
+}
+
+// Whether the event has a path for each existing item that it refers to.
+pub spec fn has_paths(event: Event) -> Bool {
+  (is_creation(event) or event.item_path is not none)
+    and (parent_given(event) is none or event.parent_path is not none)
+}
+
+// Whether each of the event's paths, just after `events`, names its own item or nothing.
+pub spec fn fits_paths(events: [Event], event: Event) -> Bool {
+  opaque
+
+  (is_creation(event) or names_no_other(events, event.item_path, event.item))
+    and if parent_given(event) is some(parent) { names_no_other(events, event.parent_path, parent) }
+}
+
+pub spec fn names_no_other(events: [Event], given: Text?, item: Id) -> Bool {
+  path = given else return true
+  holder = named(events, path_text.parse(path)) else return true
+  holder == item
+}
+
+// Whether these events could have happened, in this order, with the paths that they were given.
 pub spec fn is_possible(events: [Event]) -> Bool {
   claim if result { is_orderly(events) }
 
   last = events.last() else return true
   earlier = events[..events.size - 1]
-  is_possible(earlier) and is_new(earlier, last) and allows(earlier, last)
+  is_possible(earlier)
+    and is_new(earlier, last)
+    and allows(earlier, last)
+    and fits_paths(earlier, last)
 }
 
 // Whether, at that moment, the tree has each item where these events leave it.

@@ -169,9 +169,37 @@ fn reapply(edit journal: Journal, event: Event) fails Refusal {
   }
 }
 
+// Adds an event that comes from outside, which may lack its paths.
+fn restore(edit journal: Journal, saved: Event) fails Reason {
+  proved require is_new(events_of(journal.log), saved)
+
+  spec past = events_of(old journal.log)
+
+  claim succeeds == (allows(past, saved) and fits_paths(past, saved))
+  claim if succeeds {
+    events_of(journal.log).last() is some(event)
+      and events_of(journal.log) == past + [event]
+      and is_filled_in(past, event, saved)
+  }
+
+  check_paths(journal, saved)
+  event = with_paths(journal, saved)
+  proof {
+    unfold allows(past, saved)
+    unfold allows(past, event)
+  }
+
+  journal.append(event)
+}
+
 // Fails if a path that an event was given has come to name another item, since there's then no
 // telling which was meant. A path that names nothing leaves no such doubt.
 fn check_paths(journal: Journal, event: Event) fails Reason {
+  proved require is_new(events_of(journal.log), event)
+
+  claim succeeds == fits_paths(events_of(journal.log), event)
+
+  proof unfold fits_paths(events_of(journal.log), event)
   if event.effect is not :created(_) { check_path(journal, event.item_path, event.item, event.at) }
   if events.new_parent(event) is some(parent) {
     check_path(journal, event.parent_path, parent, event.at)
@@ -179,6 +207,10 @@ fn check_paths(journal: Journal, event: Event) fails Reason {
 }
 
 fn check_path(journal: Journal, given: Text?, item: Id, at: Moment) fails Reason {
+  proved require every event in events_of(journal.log) { event.at <= at }
+
+  claim succeeds == names_no_other(events_of(journal.log), given, item)
+
   path = given else return
   if look_up(journal, path_text.parse(path), at) is some(holder) and holder != item {
     fail :path_reused
@@ -192,7 +224,9 @@ fn event_for(journal: Journal, new_id: Id, change: Change) -> Event fails Reason
   proved require every event in past { event.at <= change.at }
 
   claim succeeds == (event_meant(past, change, new_id) is not none)
-  claim if succeeds { event_meant(past, change, new_id) == result }
+  claim if succeeds {
+    event_meant(past, change, new_id) == result and fits_paths(past, result)
+  }
 
   at = change.at
   var names = path_text.parse(change.path)
@@ -207,8 +241,9 @@ fn event_for(journal: Journal, new_id: Id, change: Change) -> Event fails Reason
     :rename(name) => :renamed(name)
     :move(parent) => {
       parent_names = path_text.parse(parent)
+      new_parent = look_up(journal, parent_names, at) else fail :no_such_parent
       parent_path = path_text.format(parent_names)
-      :moved(look_up(journal, parent_names, at) else fail :no_such_parent)
+      :moved(new_parent)
     }
     :remove => :removed
   }
@@ -219,6 +254,15 @@ fn event_for(journal: Journal, new_id: Id, change: Change) -> Event fails Reason
 
 // Fills in the paths that an event lacks, with those that its items have just before it.
 fn with_paths(journal: Journal, event: Event) -> Event {
+  spec past = events_of(journal.log)
+
+  proved require is_new(past, event)
+
+  claim is_same_change(result, event)
+  claim if fits_paths(past, event) { fits_paths(past, result) }
+  claim if allows(past, event) { is_filled_in(past, result, event) }
+
+  proof unfold allows(past, event)
   var filled = copy event
   if event.item_path is none and event.effect is not :created(_) {
     filled.item_path = path_of(journal, event.item, event.at)
@@ -233,7 +277,17 @@ fn with_paths(journal: Journal, event: Event) -> Event {
 
 // Returns an item's path as it stands after all the journal's events.
 fn path_of(journal: Journal, item: Id, at: Moment) -> Text? {
-  path_text.format(try journal.tree.locate(item, at).names)
+  spec past = events_of(journal.log)
+
+  proved require every event in past { event.at <= at }
+
+  claim (result is not none) == meaning.reaches(past, item, root)
+  claim result is none or leads_to(past, result, item)
+
+  proof meaning.same_reach(journal.tree, at, past, item, root)
+  names = try journal.tree.locate(item, at).names
+  proof same_names(journal.tree, at, past, names)
+  path_text.format(names)
 }
 
 // Resolves a path as it stands after all the journal's events.
@@ -241,6 +295,7 @@ fn look_up(journal: Journal, names: [Text], at: Moment) -> Id? {
   proved require every event in events_of(journal.log) { event.at <= at }
 
   claim result == named(events_of(journal.log), names)
+  claim if result is not none { path_text.are_names(names) }
 
   proof same_names(journal.tree, at, events_of(journal.log), names)
   found = journal.tree.resolve(names, at)

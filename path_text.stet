@@ -27,18 +27,15 @@ pub fn parse(path: Str) -> List<Text> {
 pub fn format(names: [Text]) -> Text {
   claim result.bytes == ['/'] + names.map(name => name.bytes).join("/")
 
+  // So different lists of names never give the same text.
+  claim if are_names(names) { parse(result) == names } by {
+    join_splits(names.map(name => name.bytes))
+  }
+
   "/" + names.join("/")
 }
 
 spec fn not_empty(parts: [[u8]]) -> [[u8]] { parts.filter(part => part.size > 0) }
-
-// So different lists of names never give the same text.
-pub proof fn reads_back(names: [Text]) {
-  require are_names(names)
-  claim parse(format(names)) == names
-
-  join_splits(names.map(name => name.bytes))
-}
 
 proof fn join_splits(parts: [[u8]]) {
   require every part in parts { part.size > 0 and not part.has('/') }

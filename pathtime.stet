@@ -16,7 +16,8 @@ import ./events
 import ./journal { Journal, events_of }
 import ./lifetime
 import ./meaning {
-  allows, creates, has_ids_to, is_creation, is_new, is_orderly, is_possible, matches, through,
+  allows, creates, fits_paths, has_ids_to, has_paths, is_creation, is_new, is_orderly, is_possible,
+  matches, named, names_no_other, parent_given, through,
 }
 import ./path_text
 import ./period
@@ -84,6 +85,8 @@ pub type History { journal: Journal, created_count: Size }
   // The ids that have been given out run from 1 to `created_count`, so the next one is new.
   claim @created_count == events_of(@journal.log).count(is_creation)
   claim has_ids_to(events_of(@journal.log), @created_count)
+  // No event is without its paths, so Journal's claim about them leaves none out.
+  claim every event in events_of(@journal.log) { has_paths(event) }
 
 History is Equal
 
@@ -112,9 +115,9 @@ pub fn History.from_events(saved: [Event]) -> History fails Refusal {
   spec by_date = saved.sorted_by(event => event.at)
 
   claim succeeds == (is_possible(by_date) and has_ids_to(by_date, saved.count(is_creation)))
-  claim if succeeds { events_of(result.journal.log) == by_date }
+  claim if succeeds { are_filled_in(events_of(result.journal.log), by_date) }
   claim if is_possible(saved) and has_ids_to(saved, saved.count(is_creation)) {
-    succeeds and events_of(result.journal.log) == saved
+    succeeds and are_filled_in(events_of(result.journal.log), saved)
   }
 
   created_count = saved.count(event => event.effect is :created(_))
@@ -123,7 +126,9 @@ pub fn History.from_events(saved: [Event]) -> History fails Refusal {
   prove if is_orderly(saved) { sorted == saved }
   var rebuilt = Journal.new(), created = Set<Id>()
   for done, event in sorted {
-    invariant events_of(rebuilt.log) == sorted[..done]
+    invariant are_filled_in(events_of(rebuilt.log), sorted[..done]) and is_possible(sorted[..done])
+    invariant events_of(rebuilt.log).count(is_creation) == sorted[..done].count(is_creation)
+    invariant every filled in events_of(rebuilt.log) { has_paths(filled) }
     invariant has_ids_to(sorted[..done], created_count)
     invariant every item: Id { created.has(item) == creates(sorted[..done], item) }
 
@@ -138,12 +143,8 @@ pub fn History.from_events(saved: [Event]) -> History fails Refusal {
       created.add(event.item)
     }
 
-    {
-      check_paths(rebuilt, event)
-      rebuilt.append(with_paths(rebuilt, event))
-    } catch reason {
-      fail Refusal { subject: :event(event), reason }
-    }
+    proof judged_alike(rebuilt, sorted[..done], event)
+    restore(edit rebuilt, event) catch reason { fail Refusal { subject: :event(event), reason } }
   }
 
   History { journal: rebuilt, created_count }
@@ -282,6 +283,12 @@ pub fn History.events(self) -> List<Event> {
   // They could have happened, and no two creations have the same id.
   claim is_possible(result) and is_orderly(result)
 
+  // No path that was given for a change names another item just before that change.
+  claim every i, event in result { has_paths(event) and fits_paths(result[..i], event) } by {
+    meaning.starts_possible(result[..i + 1], result)
+    prove result[..i + 1][..i] == result[..i]
+  }
+
   @journal.events()
 }
 
@@ -309,7 +316,6 @@ pub fn History.path_at(self, item: Id, at: Moment) -> Text? {
 
   proof meaning.lifetime_shown(@journal.tree, events_of(@journal.log), item)
   names = try @journal.tree.locate(item, at).names
-  proof path_text.reads_back(names)
   path_text.format(names)
 }
 

@@ -2,17 +2,6 @@
 
 part of pathtime
 
-// The item that the events leave at this path.
-spec fn named(events: [Event], names: [Text]) -> Id? {
-  name = names.last() else return root
-  parent = try named(events, names[..names.size - 1])
-  events.first_where(event => {
-    meaning.place(events, event.item) is some(place)
-      and place.parent == parent
-      and place.name == name
-  })?.item
-}
-
 // The event that a change stands for, if it comes just after `past`. It's none if one of the
 // change's paths names nothing.
 spec fn event_meant(past: [Event], change: Change, new_id: Id) -> Event? {
@@ -22,6 +11,7 @@ spec fn event_meant(past: [Event], change: Change, new_id: Id) -> Event? {
     event.at == change.at
       and is_creation(event) == (change.action is :create)
       and (event.item == new_id or not is_creation(event))
+      and has_paths(event)
   }
 
   names = path_text.parse(change.path)
@@ -61,6 +51,10 @@ spec fn inserted(events: [Event], event: Event) -> [Event] {
 
 // The events after adding each change in turn. They may not be possible.
 spec fn recorded(events: [Event], changes: [Change]) -> [Event]? {
+  claim if result is some(all) and (every event in events { has_paths(event) }) {
+    every event in all { has_paths(event) }
+  }
+
   change = changes.last() else return events
   before = try recorded(events, changes[..changes.size - 1])
   inserted(before, try added(before, change))
@@ -77,6 +71,36 @@ spec fn is_subject(events: [Event], changes: [Change], n: Int, item: Id) -> Bool
   0 <= n < changes.size
     and recorded(events, changes[..n]) is some(before)
     and added(before, changes[n])?.item == item
+}
+
+// Whether `events` are the `saved` ones, with any paths that they lacked filled in.
+spec fn are_filled_in(events: [Event], saved: [Event]) -> Bool {
+  events.size == saved.size
+    and every i in 0..saved.size { is_filled_in(events[..i], events[i], saved[i]) }
+}
+
+// Whether `event` is `saved`, except that each path that it lacked is one that names its item just
+// after `past`.
+spec fn is_filled_in(past: [Event], event: Event, saved: Event) -> Bool {
+  is_same_change(event, saved)
+    and (if saved.item_path is none and not is_creation(saved) {
+      leads_to(past, event.item_path, saved.item)
+    } else {
+      event.item_path == saved.item_path
+    })
+    and if saved.parent_path is none and parent_given(saved) is some(parent) {
+      leads_to(past, event.parent_path, parent)
+    } else {
+      event.parent_path == saved.parent_path
+    }
+}
+
+spec fn is_same_change(a: Event, b: Event) -> Bool {
+  a.at == b.at and a.item == b.item and a.effect == b.effect
+}
+
+spec fn leads_to(events: [Event], given: Text?, item: Id) -> Bool {
+  given is some(path) and named(events, path_text.parse(path)) == item
 }
 
 // Whether a call that `was_accepted` or refused did all that it should with one change.
