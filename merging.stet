@@ -183,13 +183,7 @@ fn restore(edit journal: Journal, saved: Event) fails Reason {
   }
 
   check_paths(journal, saved)
-  event = with_paths(journal, saved)
-  proof {
-    unfold allows(past, saved)
-    unfold allows(past, event)
-  }
-
-  journal.append(event)
+  journal.append(with_paths(journal, saved))
 }
 
 // Fails if a path that an event was given has come to name another item, since there's then no
@@ -199,7 +193,6 @@ fn check_paths(journal: Journal, event: Event) fails Reason {
 
   claim succeeds == fits_paths(events_of(journal.log), event)
 
-  proof unfold fits_paths(events_of(journal.log), event)
   if event.effect is not :created(_) { check_path(journal, event.item_path, event.item, event.at) }
   if events.new_parent(event) is some(parent) {
     check_path(journal, event.parent_path, parent, event.at)
@@ -262,7 +255,6 @@ fn with_paths(journal: Journal, event: Event) -> Event {
   claim if fits_paths(past, event) { fits_paths(past, result) }
   claim if allows(past, event) { is_filled_in(past, result, event) }
 
-  proof unfold allows(past, event)
   var filled = copy event
   if event.item_path is none and event.effect is not :created(_) {
     filled.item_path = path_of(journal, event.item, event.at)

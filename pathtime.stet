@@ -286,7 +286,6 @@ pub fn History.events(self) -> List<Event> {
   // No path that was given for a change names another item just before that change.
   claim every i, event in result { has_paths(event) and fits_paths(result[..i], event) } by {
     meaning.starts_possible(result[..i + 1], result)
-    prove result[..i + 1][..i] == result[..i]
   }
 
   @journal.events()
