@@ -1,28 +1,7 @@
 # Notes
 
 ## Open questions
-SPEC.md is silent on these. Each has the answer that the package gives today.
-
-- **If a backdated change shows that a path was reused, which item did a later change mean?** The
-  one that had the path when that change was recorded. Record "create /a" on day 1 and "remove /a"
-  on day 4, and then backdate "rename /a to b" to day 2 and "create /a" to day 3. It's /b that goes
-  on day 4, with no refusal. The same four changes in date order, or in one batch, remove the new
-  /a. If changes come from logs that arrive out of order, that gives one item another's change,
-  against the spirit of rule 2. The alternatives are to refuse the backdated change, or to read the
-  later paths again. Both need each event to keep its path, which changes what's saved.
-- **May changes arrive out of date order?** Yes. A backdated change is accepted if it's valid on its
-  date and every later change still is. Later changes stay with the items that they were recorded
-  for, even if those items' paths now read differently.
-- **What happens to the contents of a removed item?** They're removed with it, at the same moment.
-  Nothing that was removed comes back.
-- **Is "a given ancestor" an item or a path?** An item, so the search follows it through its own
-  renames and moves, and never strays into another item that later took its name.
-- **When is "now"?** The caller says, since changes may be dated in the future.
-- **Should an empty name in a path be refused?** It's ignored, like any spare slash. So if `name` is
-  empty, removing "/Sales/{name}" removes Sales and all that's in it.
-- **Should depth be limited?** It isn't. Each event costs time for each level above its item, so a
-  saved history that's one long chain takes quadratic time to read or search. That matters only if
-  histories come from someone who isn't trusted.
+None.
 
 ## Rules that must always hold
 1. At any moment, a path names at most one item.
@@ -33,9 +12,21 @@ SPEC.md is silent on these. Each has the answer that the package gives today.
 5. A change is stored once, however many descendants it affects.
 6. A change never alters what a path meant before the change's date.
 7. A refused change leaves the history as it was.
+8. No path that was given for a change ever comes to name a different item than the one that it
+   named when the change was recorded, read just before that change.
+9. Take changes, each with its own moment, that are all accepted in date order. If they're all
+   accepted in some other order, singly or in batches, the items have the same paths at every
+   moment, though their ids may differ.
 
 ## Other rules
-- Leading, trailing and doubled slashes in a path are ignored. "." and ".." are ordinary names.
+- Changes may arrive out of date order.
+- An item's contents are removed with it, at the same moment. Nothing that was removed comes back.
+- An ancestor is an item, and not a path. A search follows it through its own renames and moves, and
+  never strays into another item that later took its name.
+- The caller says when "now" is, since changes may be dated in the future.
+- Depth has no limit.
+- Empty names in a path are ignored, since listings often end a folder with a slash. An event keeps
+  its change's paths without the spare slashes. "." and ".." are ordinary names.
 - The root, "/", has always existed, and can't be renamed, moved or removed.
 - An item isn't under itself.
 - A rename to the same name, or a move to the same parent, is accepted and stored.
@@ -45,6 +36,8 @@ SPEC.md is silent on these. Each has the answer that the package gives today.
 - Ids count up from 1 as creations are recorded, and by date within a batch. An id that the history
   hasn't given out has no paths, and nothing is under it.
 - A refusal names the first change or event, in date order, that's impossible. If several things are
-  wrong with it, the refusal gives one of them.
+  wrong with it, the refusal gives one of them. A reused path comes before any other reason but
+  `bad_id`.
 - A recorded change can't be withdrawn. To correct a rename, a move or a removal, edit the list from
-  `events` and pass it to `from_events`.
+  `events` and pass it to `from_events`. The events keep their paths, so an edit that makes one of
+  those name another item is refused with `path_reused`.

@@ -46,12 +46,38 @@ demo/main.stet is a longer example.
 - A change takes effect at its own moment, and its paths are read as they stood just before it.
   Changes with the same moment apply in the order they were recorded, and queries see only the
   outcome. So two items can trade names at one moment, by way of a spare name.
-- A change may be backdated, as long as every later change is still possible. Later changes
-  stay with the items that they were recorded for, even if their paths now name other items. So if
-  your changes come from logs, record them in date order or in one batch.
+- A change may be backdated, as long as every later change is still possible. Later changes stay
+  with the items that they were recorded for.
+- A backdated change or batch is refused with `path_reused` if a path that was given for a later
+  change would then name a different item, just before that change. That's the parent's path for a
+  creation, the item's for a rename or a removal, and both for a move. A path that would name
+  nothing is no obstacle, but it still counts if a reuse is backdated afterwards.
 - An impossible change fails with a `Refusal`, which says what and why, and changes nothing.
 - Paths look like `/Sales/EMEA`. A name is any text that isn't empty and has no slash, and is
   compared exactly. If a name may be like "A/V", pass every name through `percent_encode()`.
+- Empty names in a path are ignored. **So removing "/Sales/" removes Sales** and all that's in it,
+  as does removing "/Sales/{name}" when `name` is empty.
+
+### Going on after `path_reused`
+
+Say that /Finance/Current/budget was created on day 4, and a late log then renames /Finance/Current
+to "2026" and creates a new /Finance/Current, on day 2. Only you can know which folder the budget
+was meant for. These steps tell the history, and keep every id.
+
+1. Take the list from `history.events()`.
+2. Add an `Event { at, item, effect }` to its end for each late change. `resolve` gives the ids of
+   existing items, and each creation takes the next id, which is one more than the creations in the
+   list so far.
+3. Find the refusal's event in the list, and edit it.
+   - If **the new item** was meant, put its id in place of the old one's: in `item` if `item_path`
+     was reused, or as the parent in `effect` if `parent_path` was.
+   - If **the old item** was meant, set the reused path to `none`. The change then counts as given
+     with that item's real path, here /Finance/2026.
+4. Pass the list to `History.from_events`, and use the history that it returns. If it refuses
+   another event with `path_reused`, go back to step 3 for that one. A refusal for any other reason
+   means that the changes can't all have happened to the items that you chose.
+
+tests/recovering.tests follows these steps.
 
 ## Asking
 
@@ -70,10 +96,15 @@ A `Period` includes its `from` and not its `until`, which is none if it has no e
 
 ## Saving
 
-`json.encode(history)` and `bytes.encode(history)` write one event for each change. Reading them back
-checks every event and keeps the ids. To keep them elsewhere, use `history.events()` and
+`json.encode(history)` and `bytes.encode(history)` write one event for each change. Reading them
+back checks every event and keeps the ids. To keep them elsewhere, use `history.events()` and
 `History.from_events(events)`. Keep their order too, since it decides between events with the same
 moment.
+
+An event holds the paths that its change was given, as `item_path` and `parent_path`, so keep those
+too. One that has none, because you built it or an earlier release saved it, counts as given with
+the paths that its items have just before it. An earlier release can't read the bytes that this one
+writes. It reads the JSON, but drops the paths.
 
 ## Cost
 
@@ -84,7 +115,9 @@ backdated change also replays all the later ones, so give many that are out of o
 that it searches, however short the period.
 
 In one run with a million files, recording them all, following them all and searching them all each
-took about two seconds. Depth adds up: reading back a chain of 10,000 nested items took as long.
+took about two seconds. Depth has no limit, but it adds up, since each event holds a whole path. A
+chain of 10,000 nested items with one-letter names took six seconds to read back, and 100 MB as
+JSON.
 
 ## What's proved
 
@@ -94,18 +127,20 @@ was read back.
 
 **Recording**
 - At every moment, each item has the name and the parent that the events up to then give it.
-- A change or a batch is accepted exactly if its paths name items, and it and every later event are
-  still possible. Each change then adds exactly one event, in date order, and the old events stay.
+- A change or a batch is accepted exactly if its paths name items, it and every later event are
+  still possible, and no later event's path would name a different item. Each change then adds
+  exactly one event, in date order, with the paths that it was given. The old events stay.
+- No path that was given for a change ever names a different item, just before that change.
 - At the moment of a single accepted change, a created item has its path. A renamed or moved one has
   its new path, and all that's under it follows. A removed one, and all that's under it, has none.
   Every other item keeps its path.
 - An accepted change alters no item's path at any moment before its date.
 - A refusal leaves the same events, the same paths at every moment, and the same next id.
 - A reused name never joins two items' histories: each creation gets an id that no item has had.
-  That doesn't say which item you meant by a change, if you then backdate a reuse of its path (see
-  Recording, above).
-- `from_events` accepts exactly the lists that could have happened and whose ids run from 1. Given a
-  history's `events`, it returns one with the same events, paths and next id.
+- `from_events` accepts exactly the lists that could have happened, whose ids run from 1, and in
+  which no event's path names a different item. It keeps the events, and fills in each missing path
+  with one that names its item. Given a history's `events`, it returns one with the same events,
+  paths and next id.
 
 **Asking**
 - At any moment, a path names at most one item, and `resolve` returns that item. `path_at` returns
@@ -126,12 +161,14 @@ was read back.
   internal checks still run, and would panic at a bug.
 - meaning.stet and recording.stet define what an event and a change mean, and which are possible.
   That those definitions are the right ones is only tested.
-- Also only tested: which reason and subject a refusal gives, and its message; writing events as JSON
-  or bytes and reading them; that a history is `==` to its old self after a refusal or after being
-  read back; that a program that imports the package can be released; and that lookups and
-  searches don't slow down faster than the history and the answer grow. The other costs are only
-  measured.
+- Also only tested: that changes with moments of their own, if they're accepted both in date order
+  and in another, give the items the same paths in both; which reason and subject a refusal gives,
+  and its message; writing events as JSON or bytes and reading them; that a history is `==` to its
+  old self after a refusal or after being read back; that a program that imports the package can be
+  released; and that lookups and searches don't slow down faster than the history and the answer
+  grow. The other costs are only measured.
 
 The main tests compare random histories with a plain model that keeps each whole path as text. They
 use backdated changes and batches, dates from a microsecond to centuries apart, names that differ
-only in spaces, case or accents, and damaged lists of events.
+only in spaces, case or accents, and damaged lists of events. Others record one random log in many
+orders, with saves in between.
