@@ -10,17 +10,27 @@ None.
    came from renaming or moving its ancestors.
 4. A search under an ancestor finds everything that was there during the period, and nothing else.
 5. A change is stored once, however many descendants it affects.
-6. A change never alters what a path meant before the change's date.
-7. A refused change leaves the history as it was.
+6. A change never alters what a path meant before the change's date, and a correction changes no
+   path before the earliest moment that it touches.
+7. A refused change or correction leaves the history as it was.
 8. No path that was given for a change ever comes to name a different item than the one that it
-   named when the change was recorded, read just before that change.
+   named when the change was recorded, read just before that change. Only a correction that's told
+   to go by paths or to keep items settles such a path, and it then lists the change.
 9. Take changes, each with its own moment, that are all accepted in date order. If they're all
    accepted in some other order, singly or in batches, the items have the same paths at every
    moment, though their ids may differ.
+10. An id never passes to another item. Each creation that stands keeps its id, and a retired one is
+    never given out again, even after saving.
+11. If a new history would accept the changes that stand after a correction, in their order and with
+    their paths as given, the correction is accepted when it goes by paths. Both then have the same
+    paths at every moment, though ids may differ.
+12. A correction withdraws nothing unasked, and only going by paths gives a recorded change to
+    another item.
 
 ## Other rules
 - Changes may arrive out of date order.
-- An item's contents are removed with it, at the same moment. Nothing that was removed comes back.
+- An item's contents are removed with it, at the same moment. Nothing that was removed comes back,
+  unless the removal is withdrawn.
 - An ancestor is an item, and not a path. A search follows it through its own renames and moves, and
   never strays into another item that later took its name.
 - The caller says when "now" is, since changes may be dated in the future.
@@ -33,11 +43,16 @@ None.
 - An item that's created and removed at the same moment has an id, but no paths and no lifetime.
 - An item that a backdated change puts in a folder is removed with that folder, if that's removed
   later. One that a backdated change takes out of it survives.
-- Ids count up from 1 as creations are recorded, and by date within a batch. An id that the history
-  hasn't given out has no paths, and nothing is under it.
+- Ids count up from 1 as creations are recorded, and by date within a batch or a correction. An id
+  that's retired, or that the history hasn't given out, has no paths, and nothing is under it.
 - A refusal names the first change or event, in date order, that's impossible. If several things are
   wrong with it, the refusal gives one of them. A reused path comes before any other reason but
-  `bad_id`.
-- A recorded change can't be withdrawn. To correct a rename, a move or a removal, edit the list from
-  `events` and pass it to `from_events`. The events keep their paths, so an edit that makes one of
-  those name another item is refused with `path_reused`.
+  `bad_id`. But `no_such_change` comes before all else, for the first step that names no change.
+- A replacement's item is that of its new change. Replacing a creation with another kind of change
+  retires its id, and a creation that replaces another kind gets a new id.
+- The two paths of a move are settled one by one, so keeping items rewrites only the one that's
+  reused. The move is listed once.
+- The mark of a retired id isn't a change, so no step can name it. `from_events` checks the marks
+  first, wherever they are in the list, and reads only their ids.
+- A list from `events` that's edited by hand keeps its paths, so an edit that makes one of those name
+  another item is refused with `path_reused`.
