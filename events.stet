@@ -20,14 +20,15 @@ pub data Event {
 
 pub Event is Json, Bytes { is_saved = true }
 
-pub type Effect = created(Place) | renamed(Text) | moved(Id) | removed
+// `retired` isn't a change. It marks an id whose creation was withdrawn, in a list of events.
+pub type Effect = created(Place) | renamed(Text) | moved(Id) | removed | retired
 
 // Returns the item that a creation or a move puts its item in.
 pub fn new_parent(event: Event) -> Id? {
   match event.effect {
     :created(place) => place.parent
     :moved(parent) => parent
-    :renamed(_) | :removed => none
+    :renamed(_) | :removed | :retired => none
   }
 }
 
@@ -100,6 +101,7 @@ fn place_after(tree: Tree, event: Event) -> Place? fails Reason {
       _ = place_before(tree, event)
       none
     }
+    :retired => fail :no_such_item
   }
 }
 

@@ -26,7 +26,7 @@ pub spec fn changed(before: Place?, effect: Effect) -> Place? {
     :created(first) => first
     :renamed(name) => Place { parent: (try before).parent, name }
     :moved(parent) => Place { parent, name: (try before).name }
-    :removed => none
+    :removed | :retired => none
   }
 }
 
@@ -55,6 +55,8 @@ pub spec fn named(events: [Event], names: [Text]) -> Id? {
 }
 
 pub spec fn is_creation(event: Event) -> Bool { event.effect is :created(_) }
+
+pub spec fn is_mark(event: Event) -> Bool { event.effect is :retired }
 
 pub spec fn creates(events: [Event], item: Id) -> Bool {
   any event in events { is_creation(event) and event.item == item }
@@ -89,7 +91,7 @@ pub spec fn has_ids_to(events: [Event], count: Int) -> Bool {
 pub spec fn allows(events: [Event], event: Event) -> Bool {
   opaque
 
-  if event.item == root { return false }
+  if event.item == root or is_mark(event) { return false }
   if not is_creation(event) and not reaches(events, event.item, root) { return false }
   target = changed(place(events, event.item), event.effect) else return true
   is_name(target.name)

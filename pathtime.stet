@@ -7,7 +7,7 @@
 
 pub module
 
-part merging, recording, proofs/recording
+part merging, recording, retiring, proofs/recording
 
 import bytes { Bytes }
 import json { Json }
@@ -16,8 +16,8 @@ import ./events
 import ./journal { Journal, events_of }
 import ./lifetime
 import ./meaning {
-  allows, creates, fits_paths, has_ids_to, has_paths, is_creation, is_new, is_orderly, is_possible,
-  matches, named, names_no_other, parent_given, through,
+  allows, creates, fits_paths, has_ids_to, has_paths, is_creation, is_mark, is_new, is_orderly,
+  is_possible, matches, named, names_no_other, parent_given, through,
 }
 import ./path_text
 import ./period
@@ -82,8 +82,8 @@ pub data Removal { at: Moment, last_path: Text }
 pub data Followed { item: Id, whereabouts: Whereabouts }
 
 pub type History { journal: Journal, created_count: Size }
-  // The ids that have been given out run from 1 to `created_count`, so the next one is new.
-  claim @created_count == events_of(@journal.log).count(is_creation)
+  // The ids that have been given out run from 1 to `created_count`, so the next one is new. Any of
+  // them that has no creation is retired.
   claim has_ids_to(events_of(@journal.log), @created_count)
   // No event is without its paths, so Journal's claim about them leaves none out.
   claim every event in events_of(@journal.log) { has_paths(event) }
@@ -112,37 +112,39 @@ pub fn History.new() -> History {
 // Rebuilds a history from what `events` returned, with the same ids. An event that lacks its paths
 // counts as given with those that its items have just before it.
 pub fn History.from_events(saved: [Event]) -> History fails Refusal {
-  spec by_date = saved.sorted_by(event => event.at)
+  spec changes = changes_in(saved)
+  spec marks = marks_in(saved)
+  spec by_date = changes.sorted_by(event => event.at)
+  spec id_count = changes.count(is_creation) + marks.size
 
-  claim succeeds == (is_possible(by_date) and has_ids_to(by_date, saved.count(is_creation)))
-  claim if succeeds { are_filled_in(events_of(result.journal.log), by_date) }
-  claim if is_possible(saved) and has_ids_to(saved, saved.count(is_creation)) {
-    succeeds and are_filled_in(events_of(result.journal.log), saved)
+  claim succeeds == (is_possible(by_date) and share_ids(by_date, marks, id_count))
+  claim if succeeds {
+    are_filled_in(events_of(result.journal.log), by_date) and result.created_count == id_count
   }
 
-  created_count = saved.count(event => event.effect is :created(_))
-  sorted = saved.sorted_by(event => event.at)
-  proof stable_sorts_agree(sorted, by_date, saved, (a, b) => a.at < b.at)
-  prove if is_orderly(saved) { sorted == saved }
-  var rebuilt = Journal.new(), created = Set<Id>()
+  claim if is_possible(changes) and share_ids(changes, marks, id_count) {
+    succeeds and are_filled_in(events_of(result.journal.log), changes)
+  }
+
+  retired = saved.filter(event => event.effect is :retired)
+  var sorted = saved.filter(event => event.effect is not :retired)
+  created_count = sorted.count(event => event.effect is :created(_)) + retired.size
+  sorted.sort_by(event => event.at)
+  proof stable_sorts_agree(sorted, by_date, changes, (a, b) => a.at < b.at)
+  prove if is_orderly(changes) { sorted == changes }
+  var rebuilt = Journal.new(), used = Set<Id>()
+  for mark in retired { use_id(edit used, mark, created_count) }
   for done, event in sorted {
     invariant are_filled_in(events_of(rebuilt.log), sorted[..done]) and is_possible(sorted[..done])
-    invariant events_of(rebuilt.log).count(is_creation) == sorted[..done].count(is_creation)
     invariant every filled in events_of(rebuilt.log) { has_paths(filled) }
-    invariant has_ids_to(sorted[..done], created_count)
-    invariant every item: Id { created.has(item) == creates(sorted[..done], item) }
+    invariant share_ids(sorted[..done], marks, created_count)
+    invariant every item: Id {
+      used.has(item) == (creates(sorted[..done], item) or marks.any(mark => mark.item == item))
+    }
 
     prove sorted[..done + 1][..done] == sorted[..done]
     proof meaning.starts_possible(sorted[..done + 1], sorted)
-    if event.effect is :created(_) {
-      // An id that was used twice, now or by a later `create`, would join two items' histories.
-      if created.has(event.item) or not 1 <= Int(event.item) <= created_count {
-        fail Refusal { subject: :event(event), reason: :bad_id }
-      }
-
-      created.add(event.item)
-    }
-
+    if event.effect is :created(_) { use_id(edit used, event, created_count) }
     proof judged_alike(rebuilt, sorted[..done], event)
     restore(edit rebuilt, event) catch reason { fail Refusal { subject: :event(event), reason } }
   }
@@ -276,19 +278,28 @@ pub fn History.record_all(edit self, changes: [Change]) -> List<Id> fails Refusa
   }
 }
 
-// Returns what has been recorded, in date order, with one event for each change.
+// Returns what has been recorded, in date order, with one event for each change. A mark for each
+// retired id comes before them.
 pub fn History.events(self) -> List<Event> {
-  claim result == events_of(@journal.log)
+  spec changes = changes_in(result)
+
+  claim changes == events_of(@journal.log) and result == marks_in(result) + changes
 
   // They could have happened, and no two creations have the same id.
-  claim is_possible(result) and is_orderly(result)
+  claim is_possible(changes) and is_orderly(changes)
+
+  // Each id that has been given out has either a creation or a mark.
+  claim share_ids(changes, marks_in(result), @created_count)
+    and changes.count(is_creation) + marks_in(result).size == @created_count
 
   // No path that was given for a change names another item just before that change.
-  claim every i, event in result { has_paths(event) and fits_paths(result[..i], event) } by {
-    meaning.starts_possible(result[..i + 1], result)
+  claim every i, event in changes { has_paths(event) and fits_paths(changes[..i], event) } by {
+    meaning.starts_possible(changes[..i + 1], changes)
   }
 
-  @journal.events()
+  recorded_events = @journal.events()
+  marks = marks_for(recorded_events, @created_count)
+  if marks.is_empty() { recorded_events } else { marks + recorded_events }
 }
 
 // Returns the item that a path named at that moment.

@@ -173,7 +173,7 @@ fn destination(paths: Map<Id, Text>, fact: Fact) -> Text? {
     :created(place) => "{paths[place.parent]}/{place.name}"
     :renamed(name) => "{paths[fact.item].cut_last('/').0}/{name}"
     :moved(parent) => "{paths[parent]}/{try paths[fact.item].cut_last('/').1}"
-    :removed => none
+    :removed | :retired => none
   }
 }
 

@@ -116,3 +116,38 @@ test "events that couldn't have happened are refused" {
   expect History.from_events(saved) fails Refusal { subject: :event(event), reason }
   expect json.try_decode<History>(json.encode(saved)) is none
 }
+
+fn mark(id: Int) -> Event { Event { at: day(0), item: Id(id), effect: :retired } }
+
+test "a mark keeps an id retired, wherever it is in the list" {
+  var history = History.from_events([mark(3), creation(1, 2, "a"), Event { ..mark(1), at: day(9) }])
+  expect history.events() == [mark(1), mark(3), Event { ..creation(1, 2, "a"), parent_path: "/" }]
+  expect json.decode<History>(json.encode(history)) == history
+  expect bytes.try_decode<History>(bytes.encode(history)) == history
+  expect history.paths(Id(1)).is_empty() and history.lifetime(Id(3)) is none
+  expect history.create(day(-1), "/b") == Id(4)
+  expect history.events().map(event => event.at) == [day(-1), day(-1), day(-1), day(1)]
+}
+
+test "a mark can't share an id, skip one or stand for an item" {
+  (event, reason): (Event, Reason) = each(
+    (mark(2), :bad_id),
+    (mark(4), :bad_id),
+    (mark(0), :bad_id),
+    (creation(3, 2, "b"), :bad_id),
+    (creation(3, 4, "b"), :bad_id),
+    (Event { at: day(3), item: Id(2), effect: :removed }, :no_such_item),
+    (Event { at: day(3), item: Id(1), effect: :moved(Id(2)) }, :no_such_parent),
+  )
+
+  saved = [mark(2), creation(1, 1, "a"), event]
+  expect History.from_events(saved) fails Refusal { subject: :event(event), reason }
+  expect json.try_decode<History>(json.encode(saved)) is none
+}
+
+test "a mark is saved as an event" {
+  saved = `[{"at":"1970-01-01T00:00:00.000Z","item":1,"effect":"retired"}]`
+  history = History.from_events([mark(1)])
+  expect json.encode(history) == saved
+  expect codec.hex(bytes.encode(history)) == "a105ad4246510e67deac3ae300e0e001c01df1"
+}
