@@ -41,6 +41,7 @@ pub table Reason | message: Str {
   is_root        | "the root can't be changed"
   bad_id         | "the ids of created items have to run from 1, with none skipped or repeated"
   path_reused    | "a path that was given for that change would name another item"
+  no_such_change | "the history has no such change, or an earlier step has named it"
 }
 
 // An event that has been applied, and the place that its item had just before.

@@ -138,6 +138,12 @@ fn append(edit journal: Journal, edit created_count: Size, change: Change) -> Id
   event.item
 }
 
+// After a refusal, restores the events that had come after the first `kept`.
+fn put_back(edit journal: Journal, kept: Size, later: [Event]) {
+  _ = journal.rewind_to(kept)
+  reapply_all(edit journal, later) catch _ { panic("these events applied before") }
+}
+
 fn reapply_all(edit journal: Journal, later: [Event]) fails Refusal {
   proved require is_orderly(later)
     and every event in later { is_new(events_of(journal.log), event) }

@@ -7,7 +7,7 @@
 
 pub module
 
-part merging, recording, retiring, proofs/recording
+part correcting, merging, recording, retiring, proofs/recording
 
 import bytes { Bytes }
 import json { Json }
@@ -44,11 +44,19 @@ pub data Change { at: Moment, path: Text, action: Action }
 // `rename` holds the new name, and `move` holds the path of the new parent.
 pub type Action = create | rename(Text) | move(Text) | remove
 
+// One part of a correction. It names a recorded change by its event, as `events` lists it. Of
+// several that are alike, it means the last that no earlier step named.
+pub type Step = add(Change) | withdraw(Event) | replace(Event, Change)
+
+// `items` has the item of each step.
+pub data Corrected { items: List<Id> }
+
 // What couldn't be done, and why. The history is left as it was.
 pub data Refusal { subject: Subject, reason: Reason }
 
-// `event` is one that was recorded before. Either a backdated change would make it impossible or
-// put another item at one of its paths, or it was given to `from_events`.
+// `event` is one that was recorded before. Either a backdated change or a correction would make it
+// impossible or put another item at one of its paths, or it was given to `from_events` or in a
+// step.
 pub type Subject = change(Change) | event(Event)
 
 Refusal is Shown {
@@ -56,6 +64,9 @@ Refusal is Shown {
     match @subject {
       :change(change) => {
         "can't {verb(change.action)} {change.path} at {change.at}: {@reason.message}"
+      }
+      :event(event) if @reason is :no_such_change => {
+        "can't correct the event for item {Int(event.item)} at {event.at}: {@reason.message}"
       }
       :event(event) => {
         "the event recorded for item {Int(event.item)} at {event.at} can't stand: {@reason.message}"
@@ -269,11 +280,24 @@ pub fn History.record_all(edit self, changes: [Change]) -> List<Id> fails Refusa
   prove every event in later { is_new(earlier, event) }
   created_count = @created_count
   merge(edit @journal, edit @created_count, changes, later) catch refusal {
-    _ = @journal.rewind_to(kept)
+    put_back(edit @journal, kept, later)
     @created_count = created_count
-    prove events_of(@journal.log) == earlier
-    reapply_all(edit @journal, later) catch _ { panic("these events applied before") }
     proof meaning.same_places(@journal.tree, old @journal.tree, earlier + later)
+    fail refusal
+  }
+}
+
+// Carries out all of these steps or none of them. Only the outcome has to be possible, and the
+// paths of the new changes are read in it.
+pub fn History.correct(edit self, steps: [Step]) -> Corrected fails Refusal {
+  positions = find_named(@journal, steps)
+  kept = count_untouched(@journal, steps, positions)
+  later = @journal.rewind_to(kept)
+  entries = plan(later, kept, steps, positions)
+  created_count = @created_count
+  replay(edit @journal, edit @created_count, entries, steps) catch refusal {
+    put_back(edit @journal, kept, later)
+    @created_count = created_count
     fail refusal
   }
 }

@@ -1,6 +1,10 @@
-import pathtime { History, Id, Period }
+import bytes
+import json
+import pathtime { Action, Change, History, Id, Period }
 
 pub fn day(n: Int) -> Moment { Moment.epoch() + 24h * n }
+
+pub fn change(n: Int, path: Str, action: Action) -> Change { Change { at: day(n), path, action } }
 
 // Creates these items on day 1.
 pub fn history_of(paths: [Str]) -> History {
@@ -16,6 +20,17 @@ pub fn days(from: Int, until: Int? = none) -> Period {
 // Returns the item that has this path on day 1.
 pub fn item_at(history: History, path: Str) -> Id {
   history.resolve(path, day(1)) else panic("nothing is at {path}")
+}
+
+pub type Trip = stays_in_memory | by_json | by_bytes | by_events
+
+pub fn after_trip(history: History, trip: Trip) -> History {
+  match trip {
+    :stays_in_memory => history
+    :by_json => json.decode<History>(json.encode(history))
+    :by_bytes => bytes.try_decode<History>(bytes.encode(history)) else panic("it was just written")
+    :by_events => History.from_events(history.events())
+  }
 }
 
 // Some neighbors share a second or a millisecond, some are centuries apart, and some are before

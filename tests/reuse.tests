@@ -3,9 +3,7 @@
 import bytes
 import json
 import pathtime { Action, Change, Event, History, Id, Refusal, Removal, Span }
-import ./helpers { day, days, history_of }
-
-fn change(n: Int, path: Str, action: Action) -> Change { Change { at: day(n), path, action } }
+import ./helpers { Trip, after_trip, change, day, days, history_of }
 
 // Expects a refusal that names the history's last event, and changes nothing.
 fn expect_reuse(edit history: History, changes: [Change]) {
@@ -26,17 +24,6 @@ test "a late log can't put a later creation in last year's folder" {
   expect history.events().size == 3
   expect history.resolve("/Finance/Current/budget", day(5)) == Id(3)
   expect history.create(day(5), "/next") == Id(4)
-}
-
-type Trip = stays_in_memory | by_json | by_bytes | by_events
-
-fn after_trip(history: History, trip: Trip) -> History {
-  match trip {
-    :stays_in_memory => history
-    :by_json => json.decode<History>(json.encode(history))
-    :by_bytes => bytes.try_decode<History>(bytes.encode(history)) else panic("it was just written")
-    :by_events => History.from_events(history.events())
-  }
 }
 
 test "the path of a removal still counts after its item is renamed" {
