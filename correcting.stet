@@ -101,12 +101,19 @@ fn replay(
   edit created_count: Size,
   entries: [Entry],
   steps: [Step],
+  on_reuse: OnReuse,
 ) -> Corrected fails Refusal {
-  var items = steps.map(step => step.old_event()?.item else root)
+  var items = steps.map(step => step.old_event()?.item else root), settled = List<Event>()
   for entry in entries {
     match entry {
       :withdrawn(_) => {}
-      :recorded(event) => reapply(edit journal, event)
+      :recorded(event) => {
+        was_settled = carry_over(edit journal, event, on_reuse) catch reason {
+          fail Refusal { subject: :event(event), reason }
+        }
+
+        if was_settled { settled.push(event) }
+      }
       :new(new) => {
         items[new.step] = append_new(edit journal, edit created_count, new) catch reason {
           fail Refusal { subject: :change(new.change), reason }
@@ -115,7 +122,40 @@ fn replay(
     }
   }
 
-  Corrected { items }
+  Corrected { items, settled }
+}
+
+// Applies a recorded event again. Returns whether it had a reused path to settle.
+fn carry_over(edit journal: Journal, event: Event, on_reuse: OnReuse) -> Bool fails Reason {
+  (item, parent) = (other_item(journal, event), other_parent(journal, event))
+  if item is none and parent is none {
+    journal.append(event)
+    return false
+  }
+
+  var settled = copy event
+  match on_reuse {
+    :refuse => fail :path_reused
+    :go_by_paths => {
+      if item is some(holder) { settled.item = holder }
+      if parent is some(holder) { settled.effect = with_parent(event.effect, holder) }
+    }
+    :keep_items => {
+      if item is not none { settled.item_path = none }
+      if parent is not none { settled.parent_path = none }
+    }
+  }
+
+  journal.append(with_paths(journal, settled))
+  true
+}
+
+fn with_parent(effect: Effect, parent: Id) -> Effect {
+  match effect {
+    :created(place) => :created(Place { ..place, parent })
+    :moved(_) => :moved(parent)
+    :renamed(_) | :removed | :retired => effect
+  }
 }
 
 fn append_new(edit journal: Journal, edit created_count: Size, new: NewChange) -> Id fails Reason {

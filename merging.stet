@@ -199,21 +199,34 @@ fn check_paths(journal: Journal, event: Event) fails Reason {
 
   claim succeeds == fits_paths(events_of(journal.log), event)
 
-  if event.effect is not :created(_) { check_path(journal, event.item_path, event.item, event.at) }
-  if events.new_parent(event) is some(parent) {
-    check_path(journal, event.parent_path, parent, event.at)
+  if other_item(journal, event) is not none or other_parent(journal, event) is not none {
+    fail :path_reused
   }
 }
 
-fn check_path(journal: Journal, given: Text?, item: Id, at: Moment) fails Reason {
+// Returns the item that now has the path that was given for the event's own, if that's another.
+fn other_item(journal: Journal, event: Event) -> Id? {
+  proved require every earlier in events_of(journal.log) { earlier.at <= event.at }
+
+  if event.effect is :created(_) { return none }
+  other_holder(journal, event.item_path, event.item, event.at)
+}
+
+// The same for the parent of a creation or a move.
+fn other_parent(journal: Journal, event: Event) -> Id? {
+  proved require every earlier in events_of(journal.log) { earlier.at <= event.at }
+
+  other_holder(journal, event.parent_path, try events.new_parent(event), event.at)
+}
+
+fn other_holder(journal: Journal, given: Text?, item: Id, at: Moment) -> Id? {
   proved require every event in events_of(journal.log) { event.at <= at }
 
-  claim succeeds == names_no_other(events_of(journal.log), given, item)
+  claim (result is none) == names_no_other(events_of(journal.log), given, item)
+  claim if result is some(holder) { leads_to(events_of(journal.log), given, holder) }
 
-  path = given else return
-  if look_up(journal, path_text.parse(path), at) is some(holder) and holder != item {
-    fail :path_reused
-  }
+  holder = try look_up(journal, path_text.parse(try given), at)
+  if holder == item { none } else { holder }
 }
 
 // Looks up the items that a change's paths name.

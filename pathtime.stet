@@ -48,8 +48,14 @@ pub type Action = create | rename(Text) | move(Text) | remove
 // several that are alike, it means the last that no earlier step named.
 pub type Step = add(Change) | withdraw(Event) | replace(Event, Change)
 
-// `items` has the item of each step.
-pub data Corrected { items: List<Id> }
+// What a correction does with a recorded change when a path that was given for it would name
+// another item. `go_by_paths` gives the change to that item. `keep_items` leaves it with its own,
+// and it then counts as given with that one's real path.
+pub type OnReuse = refuse | go_by_paths | keep_items
+
+// `items` has the item of each step. `settled` has the changes that had a reused path, in order, as
+// they were listed before the correction.
+pub data Corrected { items: List<Id>, settled: List<Event> }
 
 // What couldn't be done, and why. The history is left as it was.
 pub data Refusal { subject: Subject, reason: Reason }
@@ -289,13 +295,14 @@ pub fn History.record_all(edit self, changes: [Change]) -> List<Id> fails Refusa
 
 // Carries out all of these steps or none of them. Only the outcome has to be possible, and the
 // paths of the new changes are read in it.
-pub fn History.correct(edit self, steps: [Step]) -> Corrected fails Refusal {
+pub fn History.correct(edit self, steps: [Step], on_reuse: OnReuse = :refuse) -> Corrected
+    fails Refusal {
   positions = find_named(@journal, steps)
   kept = count_untouched(@journal, steps, positions)
   later = @journal.rewind_to(kept)
   entries = plan(later, kept, steps, positions)
   created_count = @created_count
-  replay(edit @journal, edit @created_count, entries, steps) catch refusal {
+  replay(edit @journal, edit @created_count, entries, steps, on_reuse) catch refusal {
     put_back(edit @journal, kept, later)
     @created_count = created_count
     fail refusal

@@ -18,7 +18,7 @@ test "a creation that replaces a creation keeps its id and its contents" {
   expect_refusal(edit history, [too_late], :event(nordics), :no_such_parent)
 
   corrected = history.correct([:replace(typo, change(1, "/Sales/EMEA", :create))])
-  expect corrected.items == [Id(2)]
+  expect corrected.items == [Id(2)] and corrected.settled.is_empty()
   expect history.paths(Id(2)) == [Span { path: "/Sales/EMEA", period: days(1) }]
   expect history.paths(Id(3)) == [Span { path: "/Sales/EMEA/Nordics", period: days(3) }]
   expect history.create(day(5), "/next") == Id(4)
