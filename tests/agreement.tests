@@ -2,12 +2,12 @@
 
 import json
 import pathtime {
-  Action, Change, Descendant, Event, History, Id, Period, Place, Refusal, Removal, Span, Subject,
-  Whereabouts,
+  Action, Change, Corrected, Descendant, Event, History, Id, OnReuse, Period, Place, Refusal,
+  Removal, Span, Step, Subject, Whereabouts, root,
 }
 import random { Rng }
-import ./helpers { tick, ticks }
-import ./model { Fact, Model, Objection, Request, is_below, owner }
+import ./helpers { Trip, after_trip, tick, ticks }
+import ./model { Amendment, Fact, Model, Objection, Request, is_below, owner }
 
 // Changes are dated from tick 1 to this one.
 const last_tick = 8
@@ -171,7 +171,11 @@ fn expected_under(
 
 fn expect_agreement(history: History, model: Model) {
   worlds = List.filled_by(last_tick + 1, n => model.paths_on(n))
-  expect history.events() == model.in_date_order().map(event_for)
+  (listed, mark_count) = (history.events(), model.retired.size)
+  expect listed[mark_count..] == model.in_date_order().map(event_for)
+  expect listed[..mark_count].all(mark => mark.effect is :retired)
+  expect listed[..mark_count].map(mark => mark.item) == model.retired.sorted()
+  expect listed.map(event => event.at).is_sorted()
   expect History.from_events(history.events()) == history
 
   for number in 1..=model.item_count() + 1 {
@@ -226,6 +230,127 @@ test "backdated changes and batches agree with the model" (seed: u32) {
   }
 
   expect_agreement(history, model)
+}
+
+// The request that a fact's paths were given in.
+fn request_for(fact: Fact) -> Request {
+  (path, parent) = (fact.item_path else "", fact.parent_path else "")
+  action: Action = match fact.effect {
+    :created(place) => return Request {
+      tick: fact.tick,
+      path: "{parent}/{place.name}",
+      action: :create,
+    }
+    :renamed(name) => :rename(name)
+    :moved(_) => :move(parent)
+    :removed => :remove
+    :retired => panic("the model has no marks")
+  }
+
+  Request { tick: fact.tick, path, action }
+}
+
+fn random_amendments(edit rng: Rng, model: Model, names: [Text]) -> List<Amendment> {
+  facts = model.in_date_order()
+  var amendments = List<Amendment>()
+  for _ in 0..rng.between(1, 3) {
+    n = rng.between(1, last_tick)
+    request = random_request(edit rng, model, names, n)
+    fact = rng.choice(facts) else continue
+    amendments.append(match rng.below(8) {
+      0 => [Amendment { drops: none, adds: request }]
+      1..=2 => [Amendment { drops: fact, adds: none }]
+      3 => [Amendment { drops: fact, adds: request }]
+      4 => [Amendment { drops: fact, adds: random_request(edit rng, model, names, fact.tick) }]
+      5 => [Amendment { drops: fact, adds: Request { ..request_for(fact), tick: n } }]
+
+      // A late log puts a new item at a path.
+      else => [Action.rename("spare{rng.below(9)}"), :create].map(action => {
+        Amendment { drops: none, adds: Request { ..request, action } }
+      })
+    })
+  }
+
+  amendments
+}
+
+fn step_for(amendment: Amendment) -> Step {
+  match (amendment.drops, amendment.adds) {
+    (some(fact), some(request)) => :replace(event_for(fact), change_for(request))
+    (some(fact), none) => :withdraw(event_for(fact))
+    (none, some(request)) => :add(change_for(request))
+    (none, none) => panic("an amendment does something")
+  }
+}
+
+fn correct_in_both(
+  edit history: History,
+  edit model: Model,
+  amendments: [Amendment],
+  on_reuse: OnReuse,
+) {
+  before = history
+  var objection: Objection? = none
+  expected: Corrected? = {
+    (items, settled) = model.correct(amendments, on_reuse)
+    Corrected { items, settled: settled.map(event_for) }
+  } catch found {
+    objection = found
+    none
+  }
+
+  corrected: Corrected? = history.correct(amendments.map(step_for), on_reuse) catch refusal {
+    expect objection is some(found) and is_justified(refusal, found)
+    expect history == before
+    none
+  }
+
+  expect corrected == expected
+}
+
+test "corrections agree with the model, among changes and saves" (seed: u32) {
+  var rng = random.new(seed), history = History.new(), model = Model.new()
+  names = name_sets[rng.below(name_sets.size)]
+  for _ in 0..40 {
+    request = random_request(edit rng, model, names, rng.between(1, last_tick))
+    record_in_both(edit history, edit model, [request])
+    amendments = random_amendments(edit rng, model, names)
+    correct_in_both(edit history, edit model, amendments, OnReuse.all[rng.below(3)])
+    history = after_trip(history, Trip.all[rng.below(4)])
+  }
+
+  expect_agreement(history, model)
+}
+
+// Each item's paths, whatever its id.
+fn all_paths(history: History) -> List<Text> {
+  history.under(root, Period.always()).map(one => "{history.paths(one.item)}").sorted()
+}
+
+// The model only puts the changes in order here. What's right comes from a new history.
+test "going by paths is like recording what stands in a new history" (seed: u32) {
+  var rng = random.new(seed), history = History.new(), model = Model.new()
+  names = name_sets[rng.below(name_sets.size)]
+  for n in 1..=last_tick {
+    for _ in 0..rng.below(6) {
+      record_in_both(edit history, edit model, [random_request(edit rng, model, names, n)])
+    }
+  }
+
+  for _ in 0..100 {
+    amendments = random_amendments(edit rng, model, names)
+    lines = model.lineup(amendments) catch _ { continue }
+    var anew = History.new(), corrected = copy history
+    _ = anew.record_all(lines.map(line => change_for(match line {
+      :stands(fact) => request_for(fact)
+      :asked(_, request) => request
+    }))) catch _ {
+      continue
+    }
+
+    _ = corrected.correct(amendments.map(step_for), :go_by_paths)
+    expect all_paths(corrected) == all_paths(anew)
+  }
 }
 
 // Spoils one fact, or loses, repeats or misplaces it. The result is often still a possible history.

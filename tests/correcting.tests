@@ -76,6 +76,14 @@ test "of events that are alike, a step names the last that's left" {
   expect history.correct([step]).items == [Id(1)]
   expect history.paths(Id(1)) == [Span { path: "/a", period: days(1) }]
   expect history.events() == events[..3]
+
+  history = copy before
+  _ = history.correct([
+    :replace(events[1], change(2, "/a", :rename("last"))),
+    :replace(events[1], change(2, "/a", :rename("first"))),
+  ])
+
+  expect history.path_at(Id(1), day(2)) == "/last"
 }
 
 test "new changes follow the recorded ones of their moment, in the order of the steps" {

@@ -1,7 +1,7 @@
 // A slow, plain history to compare the package with. It keeps each item's whole path as text,
 // rewrites those of all the descendants at each change, and replays everything for each question.
 
-import pathtime { Action, Effect, Id, Place, Reason }
+import pathtime { Action, Effect, Id, OnReuse, Place, Reason }
 
 // Its paths have no spare slashes, so the root's is empty.
 pub data Request { tick: Int, path: Text, action: Action }
@@ -16,7 +16,7 @@ pub data Objection { culprit: Culprit, reasons: List<Reason> }
 pub type Culprit = request(Request) | fact(Fact)
 
 // `facts` is in the order of recording.
-pub type Model { facts: List<Fact> = [] }
+pub type Model { facts: List<Fact> = [], pub readonly retired: List<Id> = [] }
 
 pub fn Model.new() -> Model { Model {} }
 
@@ -56,7 +56,7 @@ fn parent_of(fact: Fact) -> Id? {
   }
 }
 
-pub fn Model.item_count(self) -> Int { @facts.count(is_creation) }
+pub fn Model.item_count(self) -> Int { @facts.count(is_creation) + @retired.size }
 
 pub fn Model.in_date_order(self) -> List<Fact> { @facts.sorted_by(fact => fact.tick) }
 
@@ -72,7 +72,7 @@ pub fn Model.record_all(edit self, requests: [Request]) -> List<Id> fails Object
     for position, request in requests {
       if request.tick != tick { continue }
       paths = replay(trial.facts.filter(fact => fact.tick <= tick))
-      fact = trial.fact_for(request, paths)
+      fact = fact_for(request, paths, Id(trial.item_count() + 1))
       reasons = faults(paths, fact)
       if not reasons.is_empty() { fail Objection { culprit: :request(request), reasons } }
       trial.facts.push(fact)
@@ -85,16 +85,120 @@ pub fn Model.record_all(edit self, requests: [Request]) -> List<Id> fails Object
   items
 }
 
+// A step of a correction. It has both for a replacement.
+pub data Amendment { drops: Fact?, adds: Request? }
+
+// One of the changes that stand after a correction. `amendment` is the position of a new one's
+// step.
+pub type Line = stands(Fact) | asked(amendment: Int, request: Request)
+
+// Returns the changes that stand, in their order.
+pub fn Model.lineup(self, amendments: [Amendment]) -> List<Line> fails Objection {
+  var named_by = Map<Int, Int>()
+  for n, amendment in amendments {
+    fact = amendment.drops else continue
+    position = List
+        .filled_by(@facts.size, i => i)
+        .last_where(i => @facts[i] == fact and not named_by.has(i))
+      else fail Objection { culprit: :fact(fact), reasons: [:no_such_change] }
+    named_by[position] = n
+  }
+
+  var lines = List<Line>()
+  ticks = @facts.map(fact => fact.tick) + amendments.filter_map(one => one.adds?.tick)
+  for tick in Set.of(ticks.sorted()) {
+    for position, fact in @facts {
+      if fact.tick != tick { continue }
+      if not named_by.has(position) {
+        lines.push(:stands(fact))
+      } else if amendments[named_by[position]].adds is some(request) and request.tick == tick {
+        lines.push(:asked(named_by[position], request))
+      }
+    }
+
+    for n, amendment in amendments {
+      if amendment.adds is some(request)
+          and request.tick == tick
+          and amendment.drops?.tick != tick {
+        lines.push(:asked(n, request))
+      }
+    }
+  }
+
+  lines
+}
+
+// Starts again from nothing. Returns the item of each amendment, and the facts that were settled.
+pub fn Model.correct(
+  edit self,
+  amendments: [Amendment],
+  on_reuse: OnReuse,
+) -> (List<Id>, List<Fact>) fails Objection {
+  var facts = List<Fact>(), settled = List<Fact>(), id_count = @item_count()
+  var items = amendments.map(amendment => amendment.drops?.item else nobody)
+  for line in @lineup(amendments) {
+    paths = replay(facts)
+    (fact, culprit): (Fact, Culprit) = match line {
+      :stands(listed) => {
+        if faults(paths, listed) == [:path_reused] { settled.push(listed) }
+        (settle(paths, listed, on_reuse), :fact(listed))
+      }
+      :asked(n, request) => {
+        keeps_id = amendments[n].drops?.effect is some(:created(_))
+        if request.action is :create and not keeps_id { id_count += 1 }
+        made = fact_for(request, paths, if keeps_id { items[n] } else { Id(id_count) })
+        items[n] = made.item
+        (made, :request(request))
+      }
+    }
+
+    reasons = faults(paths, fact)
+    if not reasons.is_empty() { fail Objection { culprit, reasons } }
+    facts.push(fact)
+  }
+
+  for amendment in amendments {
+    if amendment.drops is some(fact) and is_creation(fact) and amendment.adds?.action != :create {
+      @retired.push(fact.item)
+    }
+  }
+
+  @facts = facts
+  (items, settled)
+}
+
+fn settle(paths: Map<Id, Text>, listed: Fact, on_reuse: OnReuse) -> Fact {
+  var fact = copy listed
+  if listed.item_path is some(path) and owner(paths, path) is some(holder) {
+    if on_reuse is :go_by_paths { fact.item = holder }
+    if on_reuse is :keep_items { fact.item_path = paths.get(listed.item) }
+  }
+
+  if listed.parent_path is some(path) and owner(paths, path) is some(holder) {
+    if on_reuse is :go_by_paths {
+      fact.effect = if listed.effect is :created(place) {
+        :created(Place { parent: holder, name: place.name })
+      } else {
+        :moved(holder)
+      }
+    }
+
+    if on_reuse is :keep_items { fact.parent_path = paths.get(parent_of(listed) else nobody) }
+  }
+
+  fact
+}
+
 // Stands in for an item that a request's path doesn't name.
 const nobody = Id(-1)
 
-fn Model.fact_for(self, request: Request, paths: Map<Id, Text>) -> Fact fails Objection {
+fn fact_for(request: Request, paths: Map<Id, Text>, new_id: Id) -> Fact fails Objection {
   (parent, last_name) = request.path.cut_last('/')
   var item = owner(paths, request.path) else nobody
   effect: Effect = match request.action {
     :create => {
       name = last_name else fail Objection { culprit: :request(request), reasons: [:is_root] }
-      item = Id(@item_count() + 1)
+      item = new_id
       :created(Place { parent: owner(paths, parent) else nobody, name })
     }
     :rename(name) => :renamed(name)
