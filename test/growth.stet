@@ -1,9 +1,10 @@
-// Checks that questions don't get slower for each item as a history grows, whatever goes on in it.
+// Checks that questions and corrections don't get slower for each item as a history grows, whatever
+// goes on in it.
 //
 // Each job is timed once on a large history, and as many times on a small one as makes the same
 // number of events. So the two times are alike unless the work grows faster than the history.
 
-import pathtime { History, Id, Period }
+import pathtime { Change, History, Id, Period, Step }
 
 const small_size = 250
 const scale = 16
@@ -73,10 +74,42 @@ fn search(asked: Sample, path: Str) -> Bool {
   asked.history.under(folder, Period.always()).size >= asked.files.size / 2
 }
 
+// Each job below starts with a copy of the history, whose cost for each event doesn't grow.
+fn replace_all_at_once(asked: Sample) -> Bool {
+  var history = copy asked.history
+  steps = history.events().filter_map(event => {
+    :created(place) = event.effect else return none
+    path = "{try event.parent_path}/{place.name}"
+    Step.replace(event, Change { at: event.at - 1us, path, action: :create })
+  })
+
+  history.correct(steps).items.last_items(asked.files.size) == asked.files
+}
+
+fn withdraw_from_the_end(asked: Sample) -> Bool {
+  var history = copy asked.history
+  for _, event in reverse asked.history.events() {
+    if event.effect is not :retired { _ = history.correct([:withdraw(event)]) }
+  }
+
+  history.events().all(event => event.effect is :retired)
+}
+
+// Neither the other changes of one moment nor the ids that were retired after it are replayed.
+fn correct_one_busy_moment(asked: Sample) -> Bool {
+  var history = copy asked.history
+  _ = history.correct(history.events().map(event => Step.withdraw(event)))
+  for n in 0..asked.files.size {
+    _ = history.correct([:add(Change { at: day(-2), path: "/file{n}", action: :create })])
+  }
+
+  withdraw_from_the_end(Sample { history, files: [] })
+}
+
 data WrongAnswer { job: Text }
 data TooSlow { job: Text, on_small: Duration, on_large: Duration }
 
-fn time_of(job: Str, repeats: Int, is_right: fn() -> Bool) -> Duration {
+fn time_of<E>(job: Str, repeats: Int, is_right: fn() -> Bool fails E) -> Duration {
   start = Clock.monotonic()
   for _ in 0..repeats {
     if not is_right() { fail WrongAnswer { job } }
@@ -85,7 +118,7 @@ fn time_of(job: Str, repeats: Int, is_right: fn() -> Bool) -> Duration {
   Clock.monotonic() - start
 }
 
-fn check_growth(job: Str, small: Sample, large: Sample, is_right: fn(Sample) -> Bool) {
+fn check_growth<E>(job: Str, small: Sample, large: Sample, is_right: fn(Sample) -> Bool fails E) {
   for attempt in 1..=tries {
     on_small = time_of(job, scale, () => is_right(small))
     on_large = time_of(job, 1, () => is_right(large))
@@ -94,7 +127,15 @@ fn check_growth(job: Str, small: Sample, large: Sample, is_right: fn(Sample) -> 
   }
 }
 
+fn check_corrections() {
+  (small, large) = (sample([:rename_file], small_size), sample([:rename_file], small_size * scale))
+  check_growth("replace every creation at once", small, large, replace_all_at_once)
+  check_growth("withdraw each change, from the end", small, large, withdraw_from_the_end)
+  check_growth("correct one busy moment", small, large, correct_one_busy_moment)
+}
+
 fn main() {
+  check_corrections()
   for choice in 0..1 << Activity.all.size {
     activities = Activity.all.filter(activity => ((choice >> Int(activity)) & 1) == 1)
     (small, large) = (sample(activities, small_size), sample(activities, small_size * scale))

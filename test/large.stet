@@ -4,7 +4,7 @@
 // back and forth between two shelves of an archive.
 
 import json
-import pathtime { Change, History, Period, root }
+import pathtime { Change, History, Id, Period, Step, root }
 
 const file_count = 100_000
 const folder_count = 100
@@ -38,6 +38,33 @@ fn timed<E>(job: Str, is_right: fn() -> Bool fails E) {
   start = Clock.monotonic()
   if not is_right() { fail WrongAnswer { job } }
   Console.print("{job}: {(Clock.monotonic() - start).ms()} ms")
+}
+
+// A late log replaces a full folder, and then all its files turn out never to have existed.
+fn correct_a_full_folder() {
+  var history = History.new()
+  old_folder = history.create(day(1), "/Current")
+  for n in 0..file_count { _ = history.create(day(4), "/Current/file{n}") }
+  creations = history.events()
+  late_log: List<Step> = [
+    :add(Change { at: day(2), path: "/Current", action: :rename("2026") }),
+    :add(Change { at: day(2), path: "/Current", action: :create }),
+  ]
+
+  timed("settle every creation in a folder", () => {
+    history.correct(late_log, :go_by_paths).settled == creations[1..]
+      and history.under(old_folder, Period.always()).is_empty()
+  })
+
+  steps = history.events()[3..].map(event => Step.withdraw(event))
+  timed(
+    "withdraw every creation in a folder",
+    () => history.correct(steps).items.size == file_count,
+  )
+  timed("save and read back the retired ids", () => {
+    history = json.decode<History>(json.encode(history))
+    history.create(day(5), "/next") == Id(file_count + 3)
+  })
 }
 
 fn main() {
@@ -86,4 +113,6 @@ fn main() {
     deep.follow(path, day(0), day(1))?.whereabouts == :lives_at("/top{path[2..]}")
       and deep.under(root, Period.always()).size == depth
   })
+
+  correct_a_full_folder()
 }
