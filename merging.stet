@@ -26,6 +26,7 @@ fn merge(
   later: [Event],
 ) -> List<Id> fails Refusal {
   spec before = events_of(old journal.log) + later
+  spec retired = old created_count - before.count(is_creation)
   spec sorted = in_order(changes, date_order(changes))
 
   proved require is_orderly(later)
@@ -36,14 +37,12 @@ fn merge(
 
   proved require has_ids_to(events_of(journal.log), created_count)
     and has_ids_to(later, created_count)
-  proved require created_count
-    == events_of(journal.log).count(is_creation) + later.count(is_creation)
 
-  claim succeeds == can_record(before, sorted)
-  claim if succeeds { recorded(before, sorted) == events_of(journal.log) }
+  claim succeeds == can_record(before, retired, sorted)
+  claim if succeeds { recorded(before, retired, sorted) == events_of(journal.log) }
   claim if succeeds {
     result.size == changes.size and every n, position in date_order(changes) {
-      is_subject(before, sorted, n, result[position])
+      is_subject(before, retired, sorted, n, result[position])
     }
   }
 
@@ -59,7 +58,8 @@ fn merge(
   claim if succeeds {
     journal.log.size == old journal.log.size + changes.size + later.size
       and has_ids_to(events_of(journal.log), created_count)
-      and created_count == events_of(journal.log).count(is_creation)
+      and created_count >= old created_count
+      and created_count == events_of(journal.log).count(is_creation) + retired
   }
 
   claim every at: Moment {
@@ -80,7 +80,7 @@ fn merge(
       }
     }
 
-    invariant recorded(before, sorted[..done]) == events_of(journal.log) + later[redone..]
+    invariant recorded(before, retired, sorted[..done]) == events_of(journal.log) + later[redone..]
     invariant events_of(old journal.log).is_prefix_of(events_of(journal.log))
     invariant every j in redone..later.size { is_new(events_of(journal.log), later[j]) }
     invariant every j in done..order.size {
@@ -89,7 +89,7 @@ fn merge(
 
     invariant has_ids_to(events_of(journal.log), created_count) and has_ids_to(later, created_count)
     invariant created_count
-      == events_of(journal.log).count(is_creation) + later[redone..].count(is_creation)
+      == events_of(journal.log).count(is_creation) + later[redone..].count(is_creation) + retired
     invariant every at: Moment {
       if changes.all(change => at < change.at) and later.all(event => at < event.at) {
         journal.tree.agrees_with(old journal.tree, at)
@@ -99,16 +99,18 @@ fn merge(
     change = changes[position]
     due = redone + later[redone..].partition_point(event => event.at <= change.at)
     spec past = events_of(journal.log) + later[redone..due]
-    prove recorded(before, sorted[..done]) == past + later[due..]
-    proof if not is_possible(past) { stays_wrong(before, sorted, done, past) }
+    prove recorded(before, retired, sorted[..done]) == past + later[due..]
+    proof if not is_possible(past) { stays_wrong(before, retired, sorted, done, past) }
     reapply_all(edit journal, later[redone..due])
     redone = due
-    proof goes_between(before, sorted, done, past, later[due..], Id(created_count + 1))
+    proof goes_between(before, retired, sorted, done, past, later[due..], Id(created_count + 1))
     spec made = event_meant(past, change, Id(created_count + 1))
     proof if made is some(event) {
-      if not allows(past, event) { stays_wrong(before, sorted, done + 1, past + [event]) }
+      if not allows(past, event) {
+        stays_wrong(before, retired, sorted, done + 1, past + [event])
+      }
     } else {
-      stays_wrong(before, sorted, done + 1, [])
+      stays_wrong(before, retired, sorted, done + 1, [])
     }
 
     items[position] = append(edit journal, edit created_count, change) catch reason {
@@ -140,7 +142,16 @@ fn append(edit journal: Journal, edit created_count: Size, change: Change) -> Id
 
 // After a refusal, restores the events that had come after the first `kept`.
 fn put_back(edit journal: Journal, kept: Size, later: [Event]) {
+  spec earlier = events_of(old journal.log)[..kept]
+
+  proved require kept <= journal.log.size
+    and is_orderly(later)
+    and every event in later { is_new(events_of(journal.log)[..kept], event) }
+
+  claim events_of(journal.log) == earlier + later
+
   _ = journal.rewind_to(kept)
+  prove events_of(journal.log) == earlier
   reapply_all(edit journal, later) catch _ { panic("these events applied before") }
 }
 

@@ -7,7 +7,7 @@
 
 pub module
 
-part correcting, merging, recording, retiring, proofs/recording
+part correcting, merging, recording, retiring, proofs/recording, proofs/retiring
 
 import bytes { Bytes }
 import json { Json }
@@ -144,19 +144,21 @@ pub fn History.from_events(saved: [Event]) -> History fails Refusal {
   }
 
   retired = saved.filter(event => event.effect is :retired)
+  prove retired == marks
   var sorted = saved.filter(event => event.effect is not :retired)
+  prove sorted == changes
   created_count = sorted.count(event => event.effect is :created(_)) + retired.size
+  prove created_count == id_count
   sorted.sort_by(event => event.at)
   proof stable_sorts_agree(sorted, by_date, changes, (a, b) => a.at < b.at)
   prove if is_orderly(changes) { sorted == changes }
-  var rebuilt = Journal.new(), used = Set<Id>()
-  for mark in retired { use_id(edit used, mark, created_count) }
+  var rebuilt = Journal.new(), used = ids_of(retired, created_count)
   for done, event in sorted {
     invariant are_filled_in(events_of(rebuilt.log), sorted[..done]) and is_possible(sorted[..done])
     invariant every filled in events_of(rebuilt.log) { has_paths(filled) }
     invariant share_ids(sorted[..done], marks, created_count)
     invariant every item: Id {
-      used.has(item) == (creates(sorted[..done], item) or marks.any(mark => mark.item == item))
+      used.has(item) == (creates(sorted[..done], item) or is_marked(marks, item))
     }
 
     prove sorted[..done + 1][..done] == sorted[..done]
@@ -229,11 +231,12 @@ pub fn History.record(edit self, change: Change) -> Id fails Refusal {
   claim if succeeds and change.action is :create { (old self).has_never_had(result) }
 
   spec before = events_of(@journal.log)
+  spec retired = @retired_count()
   prove in_order([change], date_order([change])) == [change]
   item = @record_all([change])[0]
-  proof if added(before, change) is some(event) {
-    unfold is_subject(before, [change], 0, item)
-    change_takes_effect(old @journal, @journal, change, event)
+  proof if added(before, retired, change) is some(event) {
+    unfold is_subject(before, retired, [change], 0, item)
+    change_takes_effect(old @journal, @journal, retired, change, event)
   }
 
   item
@@ -243,16 +246,17 @@ pub fn History.record(edit self, change: Change) -> Id fails Refusal {
 // may be in any order, and those with the same moment apply in the order given.
 pub fn History.record_all(edit self, changes: [Change]) -> List<Id> fails Refusal {
   spec before = events_of(old @journal.log)
+  spec retired = (old self).retired_count()
   spec order = date_order(changes)
   spec sorted = in_order(changes, order)
 
   // The changes are accepted exactly if they and all the old events are possible together. The
   // history then has just those events, and so by Journal's claims, just their effects.
-  claim succeeds == can_record(before, sorted)
-  claim if succeeds { recorded(before, sorted) == events_of(@journal.log) }
+  claim succeeds == can_record(before, retired, sorted)
+  claim if succeeds { recorded(before, retired, sorted) == events_of(@journal.log) }
   claim if succeeds {
     result.size == changes.size
-      and every n, position in order { is_subject(before, sorted, n, result[position]) }
+      and every n, position in order { is_subject(before, retired, sorted, n, result[position]) }
   }
 
   // A reused name never joins two items' histories: each creation gets an id that no item has had.
@@ -263,6 +267,9 @@ pub fn History.record_all(edit self, changes: [Change]) -> List<Id> fails Refusa
       }
     }
   }
+
+  // No id is retired, and none that was comes back.
+  claim @retired_count() == retired and @created_count >= old @created_count
 
   // Each change is stored once, however many items it affects.
   claim @journal.log.size == old @journal.log.size + if succeeds { changes.size } else { 0 }
@@ -329,7 +336,9 @@ pub fn History.events(self) -> List<Event> {
   }
 
   recorded_events = @journal.events()
+  proof ids_add_up(recorded_events, @created_count)
   marks = marks_for(recorded_events, @created_count)
+  proof splits_again(marks, recorded_events)
   if marks.is_empty() { recorded_events } else { marks + recorded_events }
 }
 

@@ -38,9 +38,11 @@ spec fn event_meant(past: [Event], change: Change, new_id: Id) -> Event? {
   Event { at: change.at, item: try named(past, names), effect, item_path, parent_path }
 }
 
-// The event that a change adds to a history, whose later events don't affect its paths.
-spec fn added(events: [Event], change: Change) -> Event? {
-  event_meant(through(events, change.at), change, Id(try Int.of(events.count(is_creation) + 1)))
+// The event that a change adds to a history, whose later events don't affect its paths. `retired`
+// is how many of its ids have no creation.
+spec fn added(events: [Event], retired: Int, change: Change) -> Event? {
+  new_id = Id(try Int.of(events.count(is_creation) + retired + 1))
+  event_meant(through(events, change.at), change, new_id)
 }
 
 // Puts an event after all those with the same date or an earlier one.
@@ -50,27 +52,27 @@ spec fn inserted(events: [Event], event: Event) -> [Event] {
 }
 
 // The events after adding each change in turn. They may not be possible.
-spec fn recorded(events: [Event], changes: [Change]) -> [Event]? {
+spec fn recorded(events: [Event], retired: Int, changes: [Change]) -> [Event]? {
   claim if result is some(all) and (every event in events { has_paths(event) }) {
     every event in all { has_paths(event) }
   }
 
   change = changes.last() else return events
-  before = try recorded(events, changes[..changes.size - 1])
-  inserted(before, try added(before, change))
+  before = try recorded(events, retired, changes[..changes.size - 1])
+  inserted(before, try added(before, retired, change))
 }
 
-spec fn can_record(events: [Event], changes: [Change]) -> Bool {
-  recorded(events, changes) is some(all) and is_possible(all)
+spec fn can_record(events: [Event], retired: Int, changes: [Change]) -> Bool {
+  recorded(events, retired, changes) is some(all) and is_possible(all)
 }
 
 // Whether `item` is the one that `changes[n]` is made to.
-spec fn is_subject(events: [Event], changes: [Change], n: Int, item: Id) -> Bool {
+spec fn is_subject(events: [Event], retired: Int, changes: [Change], n: Int, item: Id) -> Bool {
   opaque
 
   0 <= n < changes.size
-    and recorded(events, changes[..n]) is some(before)
-    and added(before, changes[n])?.item == item
+    and recorded(events, retired, changes[..n]) is some(before)
+    and added(before, retired, changes[n])?.item == item
 }
 
 // Whether `events` are the `saved` ones, with any paths that they lacked filled in.
@@ -106,9 +108,12 @@ spec fn leads_to(events: [Event], given: Text?, item: Id) -> Bool {
 // Whether a call that `was_accepted` or refused did all that it should with one change.
 spec fn History.follows_from(self, before: History, change: Change, was_accepted: Bool) -> Bool {
   earlier = events_of(before.journal.log)
-  event = added(earlier, change) else return not was_accepted and @is_same_as(before)
+  event = added(earlier, before.retired_count(), change)
+    else return not was_accepted and @is_same_as(before)
   if not is_possible(inserted(earlier, event)) { return not was_accepted and @is_same_as(before) }
-  was_accepted and events_of(@journal.log) == inserted(earlier, event)
+  was_accepted
+    and events_of(@journal.log) == inserted(earlier, event)
+    and @retired_count() == before.retired_count()
 }
 
 // Whether, from one tree to the other, the item at `from` has gone to `to` with all that's under
@@ -153,10 +158,16 @@ spec fn takes_effect(before: Tree, after: Tree, change: Change, item: Id) -> Boo
   before.has_path(item, names, at) and is_relocation(before, after, at, names, to)
 }
 
-// Whether an id is unknown to the history: it has no event, and no path at any moment.
+// Whether an id is unknown to the history: it isn't retired, and has no event and no path at any
+// moment.
 spec fn History.has_never_had(self, item: Id) -> Bool {
-  (every event in events_of(@journal.log) { event.item != item })
+  Int(item) > @created_count
+    and (every event in events_of(@journal.log) { event.item != item })
     and every at: Moment, names: List<Text> { not @journal.tree.has_path(item, names, at) }
+}
+
+spec fn History.retired_count(self) -> Int {
+  @created_count - events_of(@journal.log).count(is_creation)
 }
 
 // Whether two histories have the same events and the same next id, and put each item in the same

@@ -6,8 +6,18 @@ part of pathtime
 
 // Returns a mark for each id up to `created_count` that has no creation.
 fn marks_for(changes: [Event], created_count: Size) -> List<Event> {
+  proved require has_ids_to(changes, created_count)
+
+  claim share_ids(changes, result, created_count) and every mark in result { is_mark(mark) }
+  claim result.size == count_missing(changes, created_count)
+
   var is_created = List.filled(created_count + 1, false)
-  for event in changes {
+  for done, event in changes {
+    invariant is_created.size == created_count + 1
+    invariant every number in 1..created_count + 1 {
+      is_created[number] == creates(changes[..done], Id(number))
+    }
+
     if event.effect is :created(_) { is_created[Int(event.item)] = true }
   }
 
@@ -15,10 +25,31 @@ fn marks_for(changes: [Event], created_count: Size) -> List<Event> {
   at = min(Moment.epoch(), changes.first()?.at else Moment.epoch())
   var marks = List<Event>()
   for number in 1..created_count + 1 {
+    invariant share_ids(changes, marks, created_count)
+    invariant every mark in marks { is_mark(mark) and Int(mark.item) < number }
+    invariant marks.size == count_missing(changes, number - 1)
+
     if not is_created[number] { marks.push(Event { at, item: Id(number), effect: :retired }) }
   }
 
   marks
+}
+
+fn ids_of(marks: [Event], created_count: Int) -> Set<Id> fails Refusal {
+  claim succeeds == are_own_ids(marks, created_count)
+  claim every item: Id {
+    if succeeds { result.has(item) == is_marked(marks, item) }
+  }
+
+  var used = Set<Id>()
+  for done, mark in marks {
+    invariant are_own_ids(marks[..done], created_count)
+    invariant every item: Id { used.has(item) == is_marked(marks[..done], item) }
+
+    use_id(edit used, mark, created_count)
+  }
+
+  used
 }
 
 // An id that was used twice, now or by a later `create`, would join two items' histories.
@@ -30,15 +61,32 @@ fn use_id(edit used: Set<Id>, event: Event, created_count: Int) fails Refusal {
   used.add(event.item)
 }
 
+// How many of the ids from 1 to `last` have no creation.
+spec fn count_missing(changes: [Event], last: Int) -> Int {
+  decreases max(last, 0)
+
+  if last <= 0 { return 0 }
+  count_missing(changes, last - 1)
+    + if changes.any(event => is_creation(event) and Int(event.item) == last) { 0 } else { 1 }
+}
+
 spec fn changes_in(listed: [Event]) -> [Event] { listed.filter(event => not is_mark(event)) }
 
 spec fn marks_in(listed: [Event]) -> [Event] { listed.filter(is_mark) }
 
 // Whether the creations and the marks have ids from 1 to `count`, and each mark's is its own.
 spec fn share_ids(changes: [Event], marks: [Event], count: Int) -> Bool {
-  has_ids_to(changes, count) and every j, mark in marks {
-    1 <= Int(mark.item) <= count
-      and not creates(changes, mark.item)
-      and every i in 0..j { marks[i].item != mark.item }
+  has_ids_to(changes, count)
+    and are_own_ids(marks, count)
+    and every event in changes { not (is_creation(event) and is_marked(marks, event.item)) }
+}
+
+spec fn are_own_ids(marks: [Event], count: Int) -> Bool {
+  every j, mark in marks {
+    1 <= Int(mark.item) <= count and every i in 0..j { marks[i].item != mark.item }
   }
+}
+
+spec fn is_marked(marks: [Event], item: Id) -> Bool {
+  any mark in marks { mark.item == item }
 }

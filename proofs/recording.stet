@@ -57,30 +57,31 @@ proof fn judged_alike(journal: Journal, saved: [Event], next: Event) {
 // Where a change goes, if `past` has all the events up to its date.
 proof fn goes_between(
   events: [Event],
+  retired: Int,
   changes: [Change],
   n: Int,
   past: [Event],
   later: [Event],
   new_id: Id,
 ) {
-  require 0 <= n < changes.size, recorded(events, changes[..n]) == past + later
+  require 0 <= n < changes.size, recorded(events, retired, changes[..n]) == past + later
   require every event in past { event.at <= changes[n].at }
   require every event in later { event.at > changes[n].at }
-  require Int(new_id) == past.count(is_creation) + later.count(is_creation) + 1
+  require Int(new_id) == past.count(is_creation) + later.count(is_creation) + retired + 1
   claim if event_meant(past, changes[n], new_id) is some(event) {
-    recorded(events, changes[..n + 1]) == past + [event] + later
-      and is_subject(events, changes, n, event.item)
+    recorded(events, retired, changes[..n + 1]) == past + [event] + later
+      and is_subject(events, retired, changes, n, event.item)
   } else {
-    recorded(events, changes[..n + 1]) is none
+    recorded(events, retired, changes[..n + 1]) is none
   }
 
   meaning.through_stops(past, later, changes[n].at)
 }
 
 // If the first `n` changes already go wrong, by the date of the rest, the rest can't mend that.
-proof fn stays_wrong(events: [Event], changes: [Change], n: Int, past: [Event]) {
+proof fn stays_wrong(events: [Event], retired: Int, changes: [Change], n: Int, past: [Event]) {
   require 0 <= n <= changes.size
-  require if recorded(events, changes[..n]) is some(all) {
+  require if recorded(events, retired, changes[..n]) is some(all) {
     past.is_prefix_of(all) and not is_possible(past)
   }
 
@@ -88,15 +89,16 @@ proof fn stays_wrong(events: [Event], changes: [Change], n: Int, past: [Event]) 
     every event in past { event.at <= changes[j].at }
   }
 
-  claim not can_record(events, changes)
+  claim not can_record(events, retired, changes)
   decreases changes.size - n
 
   if n < changes.size {
-    if recorded(events, changes[..n]) is some(all) and added(all, changes[n]) is some(event) {
+    if recorded(events, retired, changes[..n]) is some(all)
+        and added(all, retired, changes[n]) is some(event) {
       meaning.through_keeps(past, all, event.at)
     }
 
-    stays_wrong(events, changes, n + 1, past)
+    stays_wrong(events, retired, changes, n + 1, past)
   } else {
     prove changes[..n] == changes
   }
@@ -228,8 +230,14 @@ proof fn event_takes_effect(
   }
 }
 
-proof fn change_takes_effect(before: Journal, after: Journal, change: Change, event: Event) {
-  require added(events_of(before.log), change) == event
+proof fn change_takes_effect(
+  before: Journal,
+  after: Journal,
+  retired: Int,
+  change: Change,
+  event: Event,
+) {
+  require added(events_of(before.log), retired, change) == event
   require events_of(after.log) == inserted(events_of(before.log), event)
   require path_text.parse(change.path) returns _
   require if change.action is :move(parent) { path_text.parse(parent) returns _ }
@@ -240,5 +248,12 @@ proof fn change_takes_effect(before: Journal, after: Journal, change: Change, ev
   meaning.split_at(all, change.at)
   meaning.seen_at(after.tree, events_of(after.log), change.at)
   meaning.through_stops(past + [event], all[past.size..], change.at)
-  event_takes_effect(before.tree, after.tree, past, change, event, Id(all.count(is_creation) + 1))
+  event_takes_effect(
+    before.tree,
+    after.tree,
+    past,
+    change,
+    event,
+    Id(all.count(is_creation) + retired + 1),
+  )
 }
