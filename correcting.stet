@@ -30,19 +30,38 @@ fn Step.new_change(self) -> read Change? {
   }
 }
 
+// Returns the id that a step's new creation takes over from the one that it replaces.
+fn Step.kept_id(self) -> Id? {
+  :replace(event, change) = self else return none
+  if event.effect is :created(_) and change.action is :create { event.item } else { none }
+}
+
 // Returns the position in the log of the event that each step names, if it names one. It searches
 // from the end, and no further back than it has to.
 fn find_named(journal: Journal, steps: [Step]) -> List<Int?> fails Refusal {
+  claim if succeeds { are_named(events_of(journal.log), 0, steps, result) }
+
   var positions = List<Int?>.filled(steps.size, none)
   start = steps.filter_map(step => step.old_event()?.at).min() else return positions
 
   // The steps that have yet to find each event, with the first of them last.
   var waiting = Map<Event, List<Int>>()
   for n, step in reverse steps {
+    invariant are_waiting(waiting, steps)
+
     if step.old_event() is some(event) { waiting.get_or_insert(event, []).push(n) }
   }
 
   for position, logged in reverse journal.log {
+    invariant are_waiting(waiting, steps) and positions.size == steps.size
+    invariant every n, found in positions {
+      if found is some(i) {
+        position <= i < journal.log.size
+          and steps[n].old_event() == journal.log[i].event
+          and every m in 0..n { positions[m] != i }
+      }
+    }
+
     if waiting.is_empty() or logged.event.at < start { break }
     edit alike = waiting.get(logged.event) else continue
     positions[alike.pop() else panic("an empty list is removed")] = position
@@ -60,11 +79,32 @@ fn find_named(journal: Journal, steps: [Step]) -> List<Int?> fails Refusal {
 
 // Returns how many events come before all that the steps name or add.
 fn count_untouched(journal: Journal, steps: [Step], positions: [Int?]) -> Size {
+  spec all = events_of(journal.log)
+
+  proved require are_named(all, 0, steps, positions)
+
+  claim result <= all.size
+  claim every n in 0..steps.size { comes_after(all, result, steps[n], positions[n]) }
+  claim every at: Moment {
+    if is_untouched(steps, at) and result < all.size { at < all[result].at }
+  }
+
   var count = journal.log.size
   for n, step in steps {
+    invariant 0 <= count <= all.size
+    invariant every m in 0..n { comes_after(all, count, steps[m], positions[m]) }
+    invariant every at: Moment {
+      if is_untouched(steps, at) and count < all.size { at < all[count].at }
+    }
+
     if positions[n] is some(position) { count = min(count, position) }
     if step.new_change() is some(change) {
-      while count > 0 and journal.log[count - 1].event.at > change.at { count -= 1 }
+      spec most = count
+      while count > 0 and journal.log[count - 1].event.at > change.at {
+        invariant 0 <= count <= most and (count == most or all[count].at > change.at)
+
+        count -= 1
+      }
     }
   }
 
@@ -73,8 +113,32 @@ fn count_untouched(journal: Journal, steps: [Step], positions: [Int?]) -> Size {
 
 // Returns what takes the place of `later`, in order. Those events came after the first `kept`.
 fn plan(later: [Event], kept: Int, steps: [Step], positions: [Int?]) -> List<Entry> {
+  proved require is_orderly(later) and are_named(later, kept, steps, positions)
+
+  claim every j in 0..result.size {
+    every i in 0..j { result[i].at() <= result[j].at() }
+  }
+
+  claim have_own_ids(result)
+  claim every entry in result { comes_from(entry, later, steps) }
+  claim every event in later { is_named(steps, event) or result.has(:recorded(event)) }
+  claim every n, step in steps { step.new_change() is none or has_step(result, n) }
+
   var entries = later.map(event => Entry.recorded(event))
   for n, step in steps {
+    invariant entries.size >= later.size and have_own_ids(entries)
+    invariant every i, event in later {
+      if positions[..n].has(kept + i) {
+        entries[i] is not :recorded(_)
+      } else {
+        entries[i] == :recorded(event)
+      }
+    }
+
+    invariant every i in later.size..entries.size { entries[i] is :new(_) }
+    invariant every entry in entries { entry is :recorded(_) or comes_from(entry, later, steps) }
+    invariant every m in 0..n { steps[m].new_change() is none or has_step(entries, m) }
+
     position = positions[n] else {
       change = step.new_change() else panic("a withdrawal has a position")
       entries.push(:new(NewChange { step: n, change, kept_id: none }))
@@ -84,8 +148,7 @@ fn plan(later: [Event], kept: Int, steps: [Step], positions: [Int?]) -> List<Ent
     event = later[position - kept]
     entries[position - kept] = :withdrawn(event)
     change = step.new_change() else continue
-    keeps_id = event.effect is :created(_) and change.action is :create
-    new = NewChange { step: n, change, kept_id: if keeps_id { event.item } else { none } }
+    new = NewChange { step: n, change, kept_id: step.kept_id() }
     if change.at == event.at {
       entries[position - kept] = :new(new)
     } else {
@@ -103,8 +166,85 @@ fn replay(
   steps: [Step],
   on_reuse: OnReuse,
 ) -> Corrected fails Refusal {
+  spec past = events_of(old journal.log)
+
+  proved require every j in 0..entries.size {
+    every i in 0..j { entries[i].at() <= entries[j].at() }
+  }
+
+  proved require have_own_ids(entries) and has_ids_to(past, created_count)
+  proved require every entry in entries { can_follow(past, created_count, entry, steps) }
+
+  claim past.is_prefix_of(events_of(journal.log))
+  claim every at: Moment {
+    if entries.all(entry => at < entry.at()) { journal.tree.agrees_with(old journal.tree, at) }
+  }
+
+  claim if succeeds {
+    created_count >= old created_count and has_ids_to(events_of(journal.log), created_count)
+  }
+
+  claim if succeeds and (every event in past { has_paths(event) }) {
+    every event in events_of(journal.log) { has_paths(event) }
+  }
+
+  claim every item: Id {
+    if succeeds and Int(item) <= old created_count {
+      creates(events_of(journal.log), item)
+        == (creates(past, item) or entries.any(entry => entry.id() == item))
+    }
+  }
+
+  claim every entry in entries {
+    if succeeds and entry is :recorded(event) {
+      any standing in events_of(journal.log) { stands_as(event, standing, on_reuse) }
+    }
+  }
+
+  claim if succeeds {
+    result.items.size == steps.size and every entry in entries {
+      if entry is :new(new) {
+        has_right_id(steps[new.step], result.items[new.step], old created_count)
+      }
+    }
+  }
+
   var items = steps.map(step => step.old_event()?.item else root), settled = List<Event>()
-  for entry in entries {
+  for done, entry in entries {
+    invariant past.is_prefix_of(events_of(journal.log))
+    invariant every at: Moment {
+      if entries.all(one => at < one.at()) { journal.tree.agrees_with(old journal.tree, at) }
+    }
+
+    invariant every j in done..entries.size {
+      every event in events_of(journal.log) { event.at <= entries[j].at() }
+    }
+
+    invariant created_count >= old created_count
+      and has_ids_to(events_of(journal.log), created_count)
+    invariant if every event in past { has_paths(event) } {
+      every event in events_of(journal.log) { has_paths(event) }
+    }
+
+    invariant every item: Id {
+      if Int(item) <= old created_count {
+        creates(events_of(journal.log), item)
+          == (creates(past, item) or entries[..done].any(one => one.id() == item))
+      }
+    }
+
+    invariant every j in 0..done {
+      if entries[j] is :recorded(event) {
+        any standing in events_of(journal.log) { stands_as(event, standing, on_reuse) }
+      }
+    }
+
+    invariant items.size == steps.size and every j in 0..done {
+      if entries[j] is :new(new) {
+        has_right_id(steps[new.step], items[new.step], old created_count)
+      }
+    }
+
     match entry {
       :withdrawn(_) => {}
       :recorded(event) => {
@@ -127,6 +267,23 @@ fn replay(
 
 // Applies a recorded event again. Returns whether it had a reused path to settle.
 fn carry_over(edit journal: Journal, event: Event, on_reuse: OnReuse) -> Bool fails Reason {
+  spec past = events_of(old journal.log)
+
+  proved require is_new(past, event) and has_paths(event)
+
+  claim if succeeds {
+    events_of(journal.log).last() is some(standing)
+      and events_of(journal.log) == past + [standing]
+      and stands_as(event, standing, on_reuse)
+      and has_paths(standing)
+  } else {
+    events_of(journal.log) == past
+  }
+
+  claim every at: Moment {
+    at >= event.at or journal.tree.agrees_with(old journal.tree, at)
+  }
+
   (item, parent) = (other_item(journal, event), other_parent(journal, event))
   if item is none and parent is none {
     journal.append(event)
@@ -159,6 +316,36 @@ fn with_parent(effect: Effect, parent: Id) -> Effect {
 }
 
 fn append_new(edit journal: Journal, edit created_count: Size, new: NewChange) -> Id fails Reason {
+  spec past = events_of(old journal.log)
+
+  proved require has_ids_to(past, created_count)
+    and every event in past { event.at <= new.change.at }
+  proved require if new.kept_id is some(id) {
+    new.change.action is :create and not creates(past, id)
+  }
+
+  claim if succeeds {
+    events_of(journal.log).last() is some(event)
+      and events_of(journal.log) == past + [event]
+      and event.at == new.change.at
+      and event.item == result
+      and has_paths(event)
+      and is_creation(event) == (new.change.action is :create)
+  } else {
+    events_of(journal.log) == past
+  }
+
+  claim if succeeds and new.change.action is :create and new.kept_id is none {
+    Int(result) == created_count == old created_count + 1
+  } else {
+    created_count == old created_count
+  }
+
+  claim if succeeds and new.kept_id is some(id) { result == id }
+  claim every at: Moment {
+    at >= new.change.at or journal.tree.agrees_with(old journal.tree, at)
+  }
+
   kept_id = new.kept_id else return append(edit journal, edit created_count, new.change)
   journal.append(event_for(journal, kept_id, new.change))
   kept_id

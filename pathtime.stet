@@ -7,7 +7,7 @@
 
 pub module
 
-part correcting, merging, recording, retiring, proofs/recording, proofs/retiring
+part correcting, merging, recording, retiring, proofs/correcting, proofs/recording, proofs/retiring
 
 import bytes { Bytes }
 import json { Json }
@@ -304,14 +304,54 @@ pub fn History.record_all(edit self, changes: [Change]) -> List<Id> fails Refusa
 // paths of the new changes are read in it.
 pub fn History.correct(edit self, steps: [Step], on_reuse: OnReuse = :refuse) -> Corrected
     fails Refusal {
+  spec before = events_of(old @journal.log)
+
+  // Nothing is withdrawn unasked. What stands keeps its date, and its id if it's a creation. It
+  // keeps its item and its parent too, unless the correction goes by paths.
+  claim every event in before {
+    if succeeds and not is_named(steps, event) {
+      any standing in events_of(@journal.log) { stands_as(event, standing, on_reuse) }
+    }
+  }
+
+  // An id never passes to another item. One that was given out before has a creation afterwards
+  // exactly if it had one that stands, or that a creation replaces. So a retired one stays retired.
+  claim @created_count >= old @created_count
+  claim every item: Id {
+    if succeeds and Int(item) <= old @created_count {
+      creates(events_of(@journal.log), item) == keeps_id(before, steps, item)
+    }
+  }
+
+  // A creation that replaces a creation gets its id, and any other gets one that no item has had.
+  claim if succeeds {
+    result.items.size == steps.size
+      and every n, step in steps { has_right_id(step, result.items[n], old @created_count) }
+  }
+
+  // Every path from before the earliest moment that it touches means what it did.
+  claim every item: Id, names: List<Text>, at: Moment {
+    if succeeds and is_untouched(steps, at) {
+      @journal.tree.has_path(item, names, at) == (old @journal.tree).has_path(item, names, at)
+    }
+  }
+
+  // A refusal leaves the history as it was.
+  claim if fails { @is_same_as(old self) }
+
   positions = find_named(@journal, steps)
   kept = count_untouched(@journal, steps, positions)
   later = @journal.rewind_to(kept)
+  spec earlier = events_of(@journal.log)
+  prove before == earlier + later
+  prove every event in later { is_new(earlier, event) }
+  prove are_named(later, kept, steps, positions)
   entries = plan(later, kept, steps, positions)
   created_count = @created_count
   replay(edit @journal, edit @created_count, entries, steps, on_reuse) catch refusal {
     put_back(edit @journal, kept, later)
     @created_count = created_count
+    proof meaning.same_places(@journal.tree, old @journal.tree, earlier + later)
     fail refusal
   }
 }
