@@ -2,7 +2,8 @@
 
 part of pathtime
 
-// What a correction has to replay. `withdrawn` only holds an event's place while that's planned.
+// What a correction has to replay. `withdrawn` does nothing, and only keeps the positions of the
+// other entries from shifting during planning.
 type Entry = recorded(Event) | withdrawn(Event) | new(NewChange)
 
 // `step` is the position of the step that it comes from. A creation that replaces a creation has a
@@ -47,8 +48,6 @@ fn find_named(journal: Journal, steps: [Step]) -> List<Int?> fails Refusal {
   // The steps that have yet to find each event, with the first of them last.
   var waiting = Map<Event, List<Int>>()
   for n, step in reverse steps {
-    invariant are_waiting(waiting, steps)
-
     if step.old_event() is some(event) { waiting.get_or_insert(event, []).push(n) }
   }
 
@@ -91,12 +90,6 @@ fn count_untouched(journal: Journal, steps: [Step], positions: [Int?]) -> Size {
 
   var count = journal.log.size
   for n, step in steps {
-    invariant 0 <= count <= all.size
-    invariant every m in 0..n { comes_after(all, count, steps[m], positions[m]) }
-    invariant every at: Moment {
-      if is_untouched(steps, at) and count < all.size { at < all[count].at }
-    }
-
     if positions[n] is some(position) { count = min(count, position) }
     if step.new_change() is some(change) {
       spec most = count
@@ -135,8 +128,6 @@ fn plan(later: [Event], kept: Int, steps: [Step], positions: [Int?]) -> List<Ent
       }
     }
 
-    invariant every i in later.size..entries.size { entries[i] is :new(_) }
-    invariant every entry in entries { entry is :recorded(_) or comes_from(entry, later, steps) }
     invariant every m in 0..n { steps[m].new_change() is none or has_step(entries, m) }
 
     position = positions[n] else {
@@ -159,6 +150,7 @@ fn plan(later: [Event], kept: Int, steps: [Step], positions: [Int?]) -> List<Ent
   entries.sorted_by(entry => entry.at())
 }
 
+// Applies a plan to a journal that has been rewound for it.
 fn replay(
   edit journal: Journal,
   edit created_count: Size,
@@ -222,20 +214,11 @@ fn replay(
 
     invariant created_count >= old created_count
       and has_ids_to(events_of(journal.log), created_count)
-    invariant if every event in past { has_paths(event) } {
-      every event in events_of(journal.log) { has_paths(event) }
-    }
 
     invariant every item: Id {
       if Int(item) <= old created_count {
         creates(events_of(journal.log), item)
           == (creates(past, item) or entries[..done].any(one => one.id() == item))
-      }
-    }
-
-    invariant every j in 0..done {
-      if entries[j] is :recorded(event) {
-        any standing in events_of(journal.log) { stands_as(event, standing, on_reuse) }
       }
     }
 

@@ -151,7 +151,6 @@ fn put_back(edit journal: Journal, kept: Size, later: [Event]) {
   claim events_of(journal.log) == earlier + later
 
   _ = journal.rewind_to(kept)
-  prove events_of(journal.log) == earlier
   reapply_all(edit journal, later) catch _ { panic("these events applied before") }
 }
 

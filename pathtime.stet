@@ -344,8 +344,6 @@ pub fn History.correct(edit self, steps: [Step], on_reuse: OnReuse = :refuse) ->
   later = @journal.rewind_to(kept)
   spec earlier = events_of(@journal.log)
   prove before == earlier + later
-  prove every event in later { is_new(earlier, event) }
-  prove are_named(later, kept, steps, positions)
   entries = plan(later, kept, steps, positions)
   created_count = @created_count
   replay(edit @journal, edit @created_count, entries, steps, on_reuse) catch refusal {

@@ -13,7 +13,6 @@ fn marks_for(changes: [Event], created_count: Size) -> List<Event> {
 
   var is_created = List.filled(created_count + 1, false)
   for done, event in changes {
-    invariant is_created.size == created_count + 1
     invariant every number in 1..created_count + 1 {
       is_created[number] == creates(changes[..done], Id(number))
     }
@@ -25,7 +24,6 @@ fn marks_for(changes: [Event], created_count: Size) -> List<Event> {
   at = min(Moment.epoch(), changes.first()?.at else Moment.epoch())
   var marks = List<Event>()
   for number in 1..created_count + 1 {
-    invariant share_ids(changes, marks, created_count)
     invariant every mark in marks { is_mark(mark) and Int(mark.item) < number }
     invariant marks.size == count_missing(changes, number - 1)
 
@@ -43,7 +41,6 @@ fn ids_of(marks: [Event], created_count: Int) -> Set<Id> fails Refusal {
 
   var used = Set<Id>()
   for done, mark in marks {
-    invariant are_own_ids(marks[..done], created_count)
     invariant every item: Id { used.has(item) == is_marked(marks[..done], item) }
 
     use_id(edit used, mark, created_count)

@@ -12,18 +12,7 @@ proof fn ids_add_up(changes: [Event], last: Int) {
     earlier = changes[..changes.size - 1]
     ids_add_up(earlier, last)
     one_more_event(earlier, event, last)
-    prove changes == earlier + [event]
-  } else {
-    all_missing(changes, last)
   }
-}
-
-proof fn all_missing(changes: [Event], last: Int) {
-  require changes.size == 0, last >= 0
-  claim count_missing(changes, last) == last
-  decreases last
-
-  if last > 0 { all_missing(changes, last - 1) }
 }
 
 proof fn one_more_event(earlier: [Event], event: Event, last: Int) {
@@ -35,25 +24,12 @@ proof fn one_more_event(earlier: [Event], event: Event, last: Int) {
   if last > 0 { one_more_event(earlier, event, last - 1) }
 }
 
-proof fn has_no_marks(changes: [Event]) {
-  require is_possible(changes)
-  claim every event in changes { not is_mark(event) }
-  decreases changes.size
-
-  if changes.last() is some(last) {
-    has_no_marks(changes[..changes.size - 1])
-    unfold allows(changes[..changes.size - 1], last)
-  }
-}
-
 proof fn splits_again(marks: [Event], changes: [Event]) {
   require is_possible(changes), every mark in marks { is_mark(mark) }
   claim changes_in(marks + changes) == changes and marks_in(marks + changes) == marks
   claim changes_in(changes) == changes and marks_in(changes).size == 0
 
-  has_no_marks(changes)
   filter_all(changes, event => not is_mark(event))
   filter_none(marks, event => not is_mark(event))
-  filter_all(marks, is_mark)
   filter_none(changes, is_mark)
 }
