@@ -54,5 +54,5 @@ None.
   reused. The move is listed once.
 - The mark of a retired id isn't a change, so no step can name it. `from_events` checks the marks
   first, wherever they are in the list, and reads only their ids.
-- A list from `events` that's edited by hand keeps its paths, so an edit that makes one of those name
-  another item is refused with `path_reused`.
+- A list from `events` that's edited by hand keeps its paths, so an edit that makes one of those
+  name another item is refused with `path_reused`.

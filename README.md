@@ -58,26 +58,68 @@ demo/main.stet is a longer example.
 - Empty names in a path are ignored. **So removing "/Sales/" removes Sales** and all that's in it,
   as does removing "/Sales/{name}" when `name` is empty.
 
-### Going on after `path_reused`
+## Correcting
 
-Say that /Finance/Current/budget was created on day 4, and a late log then renames /Finance/Current
-to "2026" and creates a new /Finance/Current, on day 2. Only you can know which folder the budget
-was meant for. These steps tell the history, and keep every id.
+`correct(steps, on_reuse)` mends a history and keeps its ids. It carries out all of its steps or
+none, and only the outcome has to be possible.
 
-1. Take the list from `history.events()`.
-2. Add an `Event { at, item, effect }` to its end for each late change. `resolve` gives the ids of
-   existing items, and each creation takes the next id, which is one more than the creations in the
-   list so far.
-3. Find the refusal's event in the list, and edit it.
-   - If **the new item** was meant, put its id in place of the old one's: in `item` if `item_path`
-     was reused, or as the parent in `effect` if `parent_path` was.
-   - If **the old item** was meant, set the reused path to `none`. The change then counts as given
-     with that item's real path, here /Finance/2026.
-4. Pass the list to `History.from_events`, and use the history that it returns. If it refuses
-   another event with `path_reused`, go back to step 3 for that one. A refusal for any other reason
-   means that the changes can't all have happened to the items that you chose.
+```stet
+import local/pathtime { Change, History }
 
-tests/recovering.tests follows these steps.
+fn day(n: Int) -> Moment { Moment.epoch() + 24h * n }
+
+fn main() {
+  var history = History.new()
+  _ = history.create(day(1), "/Current")
+  budget = history.create(day(4), "/Current/bugdet")
+
+  // Mend the name. The budget keeps its id.
+  typo = history.events().first_where(event => event.item == budget) else panic("it was recorded")
+  mended = Change { at: day(4), path: "/Current/budget", action: :create }
+  _ = history.correct([:replace(typo, mended)])
+
+  // A late log replaces the folder on day 2, and the budget was meant for the new one.
+  corrected = history.correct([
+    :add(Change { at: day(2), path: "/Current", action: :rename("2026") }),
+    :add(Change { at: day(2), path: "/Current", action: :create }),
+  ], :go_by_paths)
+
+  // This prints "1 settled, at /Current/budget".
+  path = history.path_at(budget, day(5)) else "no path"
+  Console.print("{corrected.settled.size} settled, at {path}")
+}
+```
+
+| Step | What it does |
+|-|-|
+| `:add(change)` | Adds a change, as a batch does. |
+| `:withdraw(event)` | Takes out a recorded change, as if it had never been recorded. |
+| `:replace(event, change)` | Does both. A creation that replaces a creation keeps its id, and a change with the same moment keeps the old one's place in that moment's order. |
+
+- Other new changes follow the recorded ones of their moment, in the order of the steps. Their paths
+  are read in the corrected history.
+- A step names a change by its event, exactly as `events()` lists it now. Of several that are alike,
+  it means the last that no earlier step named. If there's none, it's refused with `no_such_change`.
+- Nothing is withdrawn unasked, so withdraw a folder's contents along with its creation. Withdrawing
+  a removal leaves the item and its contents in place.
+- A withdrawn creation's id is retired. It has no paths, and is never given out again.
+
+The other recorded changes stay with their items, and are checked as after a backdated change. If a
+path that was given for one would name another item, only you can know which was meant, and
+`on_reuse` says so for the whole call. That's also how to go on after a batch is refused with
+`path_reused`.
+
+| `on_reuse` | What becomes of that change |
+|-|-|
+| `:refuse`, the default | The correction is refused with `path_reused`. |
+| `:go_by_paths` | It goes to the item or the parent that the path now names. A creation keeps its id. |
+| `:keep_items` | It stays with its item, and counts from then on as given with that item's real path. |
+
+Under every choice, a path that names nothing is left as it is, and an impossible change is refused.
+To make an exception for one change, replace it with one that has the path you mean.
+
+The result has each step's item in `items`, and the changes that the choice settled in `settled`, in
+their order. Those, and a refusal's event, are as they were listed before the call.
 
 ## Asking
 
@@ -101,46 +143,67 @@ back checks every event and keeps the ids. To keep them elsewhere, use `history.
 `History.from_events(events)`. Keep their order too, since it decides between events with the same
 moment.
 
+Each retired id is saved as a mark, which is an event whose effect is `:retired`. The marks come
+first in the list, and their dates mean nothing. Keep them, or a list is refused with `bad_id` if
+its ids skip, and gives an id out again if its highest was retired. An earlier release can't read a
+history that has marks.
+
 An event holds the paths that its change was given, as `item_path` and `parent_path`, so keep those
 too. One that has none, because you built it or an earlier release saved it, counts as given with
-the paths that its items have just before it. An earlier release can't read the bytes that this one
-writes. It reads the JSON, but drops the paths.
+the paths that its items have just before it. A release from before events had paths can't read the
+bytes that this one writes. It reads the JSON, but drops the paths.
 
 ## Cost
 
 Recording the latest change takes a few lookups for each level of the path, however many descendants
 the item has. So do `resolve`, `follow`, `path_at` and `lifetime`, however many paths it has had. A
 backdated change also replays all the later ones, so give many that are out of order to
-`record_all`, which replays them once. `under` looks at every name that was ever used in each folder
-that it searches, however short the period.
+`record_all`, which replays them once. A correction costs about as much as one batch that's
+backdated to the earliest change that it touches, however many steps it has or changes it settles.
+`under` looks at every name that was ever used in each folder that it searches, however short the
+period.
 
 In one run with a million files, recording them all, following them all and searching them all each
 took about two seconds. Depth has no limit, but it adds up, since each event holds a whole path. A
 chain of 10,000 nested items with one-letter names took six seconds to read back, and 100 MB as
 JSON.
 
+**A small file from an untrusted source can take much memory.** Reading fills in the paths that its
+events lack, so 1 MB of JSON that describes that chain takes over 100 MB. Limit the size of such a
+file, and bear in mind that the memory can grow with the square of it.
+
 ## What's proved
 
 An item "has a path" at a moment if its name and its ancestors' names at that moment spell it out.
-All of this holds for every history, including one that has had backdated changes or refusals, or
-was read back.
+All of this holds for every history, including one that has had backdated changes, corrections or
+refusals, or was read back.
 
 **Recording**
 - At every moment, each item has the name and the parent that the events up to then give it.
 - A change or a batch is accepted exactly if its paths name items, it and every later event are
   still possible, and no later event's path would name a different item. Each change then adds
   exactly one event, in date order, with the paths that it was given. The old events stay.
-- No path that was given for a change ever names a different item, just before that change.
+- No path that an event holds ever names a different item, just before that change.
 - At the moment of a single accepted change, a created item has its path. A renamed or moved one has
   its new path, and all that's under it follows. A removed one, and all that's under it, has none.
   Every other item keeps its path.
 - An accepted change alters no item's path at any moment before its date.
 - A refusal leaves the same events, the same paths at every moment, and the same next id.
-- A reused name never joins two items' histories: each creation gets an id that no item has had.
-- `from_events` accepts exactly the lists that could have happened, whose ids run from 1, and in
-  which no event's path names a different item. It keeps the events, and fills in each missing path
-  with one that names its item. Given a history's `events`, it returns one with the same events,
-  paths and next id.
+- A reused name never joins two items' histories: each creation gets an id that no item has had, and
+  so never a retired one.
+- `from_events` accepts exactly the lists that could have happened, whose creations and marks have
+  the ids from 1, once each, and in which no event's path names a different item. It keeps the
+  changes, and fills in each missing path with one that names its item. Given a history's `events`,
+  it returns one with the same changes, paths and next id, so the same ids are retired.
+
+**Correcting**
+- An id never passes to another item. One that was given out before a correction has a creation
+  after it exactly if its creation stands, or is replaced by a creation. Every other new creation
+  gets an id that was never given out.
+- A change that no step names is still there, with its date and any name that it gives, and with its
+  id if it's a creation. Unless the correction goes by paths, it has the same item and parent too.
+- An accepted correction alters no item's path at any moment before the earliest that it touches.
+- A refusal leaves the same events, the same paths at every moment, and the same next id.
 
 **Asking**
 - At any moment, a path names at most one item, and `resolve` returns that item. `path_at` returns
@@ -161,14 +224,18 @@ was read back.
   internal checks still run, and would panic at a bug.
 - meaning.stet and recording.stet define what an event and a change mean, and which are possible.
   That those definitions are the right ones is only tested.
+- Of a correction, these are only tested: when it's accepted; that it adds and withdraws just what
+  its steps say, in the right order; which of several events that are alike a step names; what it
+  settles, and the rest of its result; and that going by paths is accepted and gives the same paths
+  whenever a new history would accept the changes that stand.
 - Also only tested: that changes with moments of their own, if they're accepted both in date order
   and in another, give the items the same paths in both; which reason and subject a refusal gives,
   and its message; writing events as JSON or bytes and reading them; that a history is `==` to its
   old self after a refusal or after being read back; that a program that imports the package can be
-  released; and that lookups and searches don't slow down faster than the history and the answer
-  grow. The other costs are only measured.
+  released; and that lookups, searches and corrections don't slow down faster than the history and
+  the answer grow. The other costs are only measured.
 
 The main tests compare random histories with a plain model that keeps each whole path as text. They
-use backdated changes and batches, dates from a microsecond to centuries apart, names that differ
-only in spaces, case or accents, and damaged lists of events. Others record one random log in many
-orders, with saves in between.
+use backdated changes, batches and corrections, dates from a microsecond to centuries apart, names
+that differ only in spaces, case or accents, and damaged lists of events. Others record one random
+log in many orders, with saves in between.

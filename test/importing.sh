@@ -28,11 +28,21 @@ expect_release <<END
 false 2
 END
 
-awk '/^```stet/ { inside = 1; next } /^```/ { inside = 0 } inside' "$package/README.md" \
-  > src/main.stet
+# Prints the example in README.md that has this number.
+example() {
+  awk -v wanted="$1" '/^```stet/ { inside = ++seen == wanted; next } /^```/ { inside = 0 } inside' \
+    "$package/README.md"
+}
+
+example 1 > src/main.stet
 expect_release <<END
 now at /Revenue/EMEA
 /Sales/EMEA from 2019-01-01T00:00:00.000Z
 /Revenue/EMEA from 2022-07-01T00:00:00.000Z
 1 item has been under Sales
+END
+
+example 2 > src/main.stet
+expect_release <<END
+1 settled, at /Current/budget
 END

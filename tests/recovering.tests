@@ -1,9 +1,10 @@
-// Follows README.md's steps for going on after a refusal for `path_reused`.
+// Goes on after a refusal for `path_reused` by editing the list of events, as callers had to before
+// there were corrections.
 
 import pathtime { Change, Event, History, Id, Period, Place, Refusal, Removal }
 import ./helpers { day, history_of, item_at }
 
-// Steps 1 and 2, for a late log that renames /Finance/Current and creates it again on day 2. Also
+// Adds the events of a late log that renames /Finance/Current and creates it again on day 2. Also
 // returns the id of the new folder.
 fn with_late_log(history: History) -> (List<Event>, Id) {
   expect (copy history).record_all([

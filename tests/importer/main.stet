@@ -43,6 +43,8 @@ fn main() {
   recorded.rename(day(2), "/a", "d")
   recorded.move(day(3), "/d", "/b")
   recorded.remove(day(4), "/c")
+  _ = recorded.create(day(4), "/mistake")
+  _ = recorded.correct([:withdraw(recorded.events().last() else panic("it was just recorded"))])
 
   from_json = json.decode<History>(json.encode(History.from_events(recorded.events())))
   history = bytes.try_decode<History>(bytes.encode(from_json)) else panic("it was just written")
