@@ -1,7 +1,10 @@
 # Notes
 
 ## Open questions
-None.
+- What should following a path over a period give if the path was reused in it? The ticket speaks of
+  "the item that had that path", but several may have had it in turn. Picking one could send a
+  reader to the wrong item, and merging them would break rule 2. So `follow_during` returns a list
+  of them all, each with its own stretches and whereabouts, and the caller chooses.
 
 ## Rules that must always hold
 1. At any moment, a path names at most one item.
@@ -26,6 +29,10 @@ None.
     paths at every moment, though ids may differ.
 12. A correction withdraws nothing unasked, and only going by paths gives a recorded change to
     another item.
+13. Following a path over a period finds it if it was in use at any moment of the period, however
+    briefly, and never otherwise.
+14. Over a period of a single instant, that gives the same item and whereabouts as following the
+    path from that moment.
 
 ## Other rules
 - Changes may arrive out of date order.
@@ -34,6 +41,9 @@ None.
 - An ancestor is an item, and not a path. A search follows it through its own renames and moves, and
   never strays into another item that later took its name.
 - The caller says when "now" is, since changes may be dated in the future.
+- The items that had a path in a period are listed in the order that they first had it in that
+  period, and not by id. Only one item's stretches are joined when they touch.
+- A path that's held only between two changes of one moment was never in use.
 - Depth has no limit.
 - Empty names in a path are ignored, since listings often end a folder with a slash. An event keeps
   its change's paths without the spare slashes. "." and ".." are ordinary names.
