@@ -13,6 +13,7 @@ import bytes { Bytes }
 import json { Json }
 import ./descendants
 import ./events
+import ./holders
 import ./journal { Journal, events_of }
 import ./lifetime
 import ./meaning {
@@ -97,6 +98,10 @@ pub type Whereabouts = lives_at(Text) | removed(Removal) | not_yet_created
 pub data Removal { at: Moment, last_path: Text }
 
 pub data Followed { item: Id, whereabouts: Whereabouts }
+
+// An item that had a path, when it had it, and what has become of it. The periods are oldest first,
+// never touch, and are cut to the period that was asked about.
+pub data Holder { item: Id, periods: List<Period>, whereabouts: Whereabouts }
 
 pub type History { journal: Journal, created_count: Size }
   // The ids that have been given out run from 1 to `created_count`, so the next one is new. Any of
@@ -436,15 +441,15 @@ pub fn History.follow(self, path: Str, cited: Moment, now: Moment) -> Followed? 
     tree.prefix_reaches(@journal.tree, item, path_text.parse(path), root, [], cited)
   }
 
-  whereabouts: Whereabouts = if @path_at(item, now) is some(current) {
-    :lives_at(current)
-  } else if now < cited {
-    :not_yet_created
-  } else {
-    :removed(@removal(item) else panic("an item that has lost its path was removed"))
-  }
+  Followed { item, whereabouts: @whereabouts(item, cited, now) }
+}
 
-  Followed { item, whereabouts }
+// Finds each item that a path named at some moment of the period, and says where it is at `now`.
+// There are several if the path was reused, in the order that they first had it in the period.
+pub fn History.follow_during(self, path: Str, period: Period, now: Moment) -> List<Holder> {
+  holders.of(@journal.tree, path_text.parse(path), period).map((item, periods) => {
+    Holder { item, periods, whereabouts: @whereabouts(item, periods[0].from, now) }
+  })
 }
 
 // Returns every path that an item has had, oldest first. Each span starts where the last one ends,
@@ -538,6 +543,17 @@ fn History.spans_of(self, item: Id) -> List<spans.Span> {
 
   proof meaning.lifetime_shown(@journal.tree, events_of(@journal.log), item)
   spans.of(@journal.tree, item)
+}
+
+// Says what has become of an item that existed at `seen`.
+fn History.whereabouts(self, item: Id, seen: Moment, now: Moment) -> Whereabouts {
+  if @path_at(item, now) is some(current) {
+    :lives_at(current)
+  } else if now < seen {
+    :not_yet_created
+  } else {
+    :removed(@removal(item) else panic("an item that has lost its path was removed"))
+  }
 }
 
 // Whether the item was removed at that date, and had that path a microsecond before.

@@ -139,6 +139,22 @@ pub fn Tree.resolve(self, names: [Text], at: Moment) -> Id? {
   found
 }
 
+// The item that a path names, if any. That stays the same until `until` at least.
+pub data Tenure { item: Id?, until: Moment? }
+
+// Like `resolve`, but also finds how long the answer lasts.
+pub fn Tree.tenure(self, names: [Text], at: Moment) -> Tenure {
+  var found: Id? = root, until: Moment? = none
+  for name in names {
+    if found is some(parent) {
+      until = sooner(until, @next_handover(parent, name, at))
+      found = @child(parent, name, at)
+    }
+  }
+
+  Tenure { item: found, until }
+}
+
 // An item's path, which is none if it doesn't exist. It stays the same until `until` at least.
 pub data Sighting { names: List<Text>?, until: Moment? }
 
@@ -273,6 +289,11 @@ fn Tree.next_move(self, item: Id, at: Moment) -> Moment? {
   }
 
   (try @places.get(item)).next_change(at)
+}
+
+// Returns the first moment after `at` when a name in `parent` is taken or given up.
+fn Tree.next_handover(self, parent: Id, name: Str, at: Moment) -> Moment? {
+  (try (try @children.get(parent)).get(name)).next_change(at)
 }
 
 // Returns the moment since which the item has had the place that it has at `at`.
