@@ -2,8 +2,8 @@
 
 import json
 import pathtime {
-  Action, Change, Corrected, Descendant, Event, History, Id, OnReuse, Period, Place, Refusal,
-  Removal, Span, Step, Subject, Whereabouts, root,
+  Action, Change, Corrected, Descendant, Event, History, Holder, Id, OnReuse, Period, Place,
+  Refusal, Removal, Span, Step, Subject, Whereabouts, root,
 }
 import random { Rng }
 import ./helpers { Trip, after_trip, tick, ticks }
@@ -169,6 +169,30 @@ fn expected_under(
   found.map((item, periods) => Descendant { item, periods }).sorted_by(one => one.item)
 }
 
+fn expected_holders(
+  worlds: [Map<Id, Text>],
+  path: Str,
+  from: Int,
+  until: Int?,
+  now: Int,
+) -> List<Holder> {
+  var found = List<Holder>()
+  asked = List.filled_by((until else worlds.size) - from, n => from + n)
+  for run in asked.chunks_by(n => owner(worlds[n], path)) {
+    item = owner(worlds[run[0]], path) else continue
+    end = run[0] + run.size
+    stretch = ticks(run[0], if end < worlds.size { end } else { until })
+    if edit found.first_where(holder => holder.item == item) is some(holder) {
+      holder.periods.push(stretch)
+    } else {
+      whereabouts = expected_whereabouts(worlds, item, now)
+      found.push(Holder { item, periods: [stretch], whereabouts })
+    }
+  }
+
+  found
+}
+
 fn expect_agreement(history: History, model: Model) {
   worlds = List.filled_by(last_tick + 1, n => model.paths_on(n))
   (listed, mark_count) = (history.events(), model.retired.size)
@@ -195,13 +219,22 @@ fn expect_agreement(history: History, model: Model) {
     }
   }
 
-  for path in Set.of(worlds.flat_map(world => world.values())) {
+  // "/a/b" is there so that some paths were never used.
+  for path in Set.of(worlds.flat_map(world => world.values()) + ["/a/b"]) {
     for n, world in worlds {
       item = owner(world, path)
       now = (n + path.size) % worlds.size
       expect history.resolve(respelled(path, now), tick(n)) == item
       expect history.follow(path, tick(n), tick(now))?.whereabouts
         == item.map(found => expected_whereabouts(worlds, found, now))
+      for until in [some(n + 1), min(n + 4, worlds.size), none] {
+        expect history.follow_during(respelled(path, now), ticks(n, until), tick(now))
+          == expected_holders(worlds, path, n, until, now)
+      }
+
+      at_instant = history.follow_during(path, Period.instant(tick(n)), tick(now))
+      expect at_instant == expected_holders(worlds, path, n, n + 1, now)
+        .map(holder => { Holder { ..holder, periods: [Period.instant(tick(n))] } })
     }
   }
 }
