@@ -52,6 +52,10 @@ fn sample(activities: [Activity], days: Int) -> Sample {
   Sample { history, files }
 }
 
+fn holders_of(history: History, path: Str, period: Period) -> List<Id> {
+  history.follow_during(path, period, day(0)).map(holder => holder.item)
+}
+
 // Asks each question about each file, apart from `paths`, whose answer grows with the history.
 fn ask_about_files(asked: Sample) -> Bool {
   history = asked.history
@@ -60,6 +64,7 @@ fn ask_about_files(asked: Sample) -> Bool {
     is_right = history.resolve(path, day(n)) == file
       and history.follow(path, day(n), day(asked.files.size))?.item == file
       and history.follow(path, day(n), day(-1))?.whereabouts == :not_yet_created
+      and holders_of(history, path, Period { from: day(n), until: day(n + 1) }) == [file]
       and history.lifetime(file)?.from == day(n)
       and history.under(file, Period.always()).is_empty()
     if not is_right { return false }
@@ -72,6 +77,20 @@ fn ask_about_files(asked: Sample) -> Bool {
 fn search(asked: Sample, path: Str) -> Bool {
   folder = asked.history.resolve(path, day(0)) else return false
   asked.history.under(folder, Period.always()).size >= asked.files.size / 2
+}
+
+// The project stays put, so only the other files in it could slow this down.
+fn follow_files_over_all_time(asked: Sample) -> Bool {
+  for n, file in asked.files {
+    path = "/shelf0/project/file{n}"
+    if holders_of(asked.history, path, Period.always()) != [file] { return false }
+  }
+
+  true
+}
+
+fn follow_a_reused_name(asked: Sample) -> Bool {
+  holders_of(asked.history, "/shelf0/project/draft", Period.always()) == asked.files
 }
 
 // Each job below starts with a copy of the history, whose cost for each event doesn't grow.
@@ -134,8 +153,16 @@ fn check_corrections() {
   check_growth("correct one busy moment", small, large, correct_one_busy_moment)
 }
 
+fn check_following_over_all_time() {
+  activities: List<Activity> = [:rename_file, :remove_file]
+  (small, large) = (sample(activities, small_size), sample(activities, small_size * scale))
+  check_growth("follow each file over all time", small, large, follow_files_over_all_time)
+  check_growth("follow a name that every file has had", small, large, follow_a_reused_name)
+}
+
 fn main() {
   check_corrections()
+  check_following_over_all_time()
   for choice in 0..1 << Activity.all.size {
     activities = Activity.all.filter(activity => ((choice >> Int(activity)) & 1) == 1)
     (small, large) = (sample(activities, small_size), sample(activities, small_size * scale))

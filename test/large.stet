@@ -4,7 +4,7 @@
 // back and forth between two shelves of an archive.
 
 import json
-import pathtime { Change, History, Id, Period, Step, root }
+import pathtime { Change, History, Holder, Id, Period, Step, root }
 
 const file_count = 100_000
 const folder_count = 100
@@ -67,6 +67,24 @@ fn correct_a_full_folder() {
   })
 }
 
+fn follow_a_full_folder() {
+  var history = History.new()
+  _ = history.create(day(1), "/Current")
+  files = List.filled_by(file_count, n => history.create(day(1), "/Current/file{n}"))
+  history.rename(day(2), "/Current", "2026")
+  timed("follow every file of one folder over all time", () => {
+    for n, item in files {
+      periods: List<Period> = [Period { from: day(1), until: day(2) }]
+      expected = Holder { item, periods, whereabouts: :lives_at("/2026/file{n}") }
+      if history.follow_during("/Current/file{n}", Period.always(), day(30)) != [expected] {
+        return false
+      }
+    }
+
+    true
+  })
+}
+
 fn main() {
   batch = changes()
   var history = History.new()
@@ -83,6 +101,11 @@ fn main() {
   file = history.resolve(file_path(0, 0), day(0)) else panic("it was created")
   in_project = 1 + folder_count + file_count
   timed("list a file's paths", () => history.paths(file).size == move_count + 1)
+  timed("follow a file that comes and goes, over all time", () => {
+    history.follow_during(file_path(0, 0), Period.always(), day(0)).map(one => one.periods.size)
+      == [move_count / 2 + 1]
+  })
+
   timed("search the archive over all time", () => {
     history.under(archive, Period.always()).count(one => one.periods.size == 1) == in_project + 2
   })
@@ -111,8 +134,10 @@ fn main() {
 
     deep.rename(day(1), "/d", "top")
     deep.follow(path, day(0), day(1))?.whereabouts == :lives_at("/top{path[2..]}")
+      and deep.follow_during(path, Period.always(), day(1)).size == 1
       and deep.under(root, Period.always()).size == depth
   })
 
   correct_a_full_folder()
+  follow_a_full_folder()
 }
