@@ -263,7 +263,7 @@ pub spec fn is_tidy(found: [Descendant]) -> Bool {
     }
 }
 
-spec fn are_apart(periods: [Period]) -> Bool {
+pub spec fn are_apart(periods: [Period]) -> Bool {
   every j in 0..periods.size {
     every i in 0..j { periods[i].until is some(end) and end < periods[j].from }
   }

@@ -7,7 +7,8 @@
 
 pub module
 
-part correcting, merging, recording, retiring, proofs/correcting, proofs/recording, proofs/retiring
+part correcting, merging, recording, retiring
+part proofs/correcting, proofs/following, proofs/recording, proofs/retiring
 
 import bytes { Bytes }
 import json { Json }
@@ -426,14 +427,7 @@ pub fn History.follow(self, path: Str, cited: Moment, now: Moment) -> Followed? 
   }
 
   // An item that has no path is reported as not yet created, or with its real removal.
-  claim if result is some(found) {
-    match found.whereabouts {
-      :lives_at(_) => true
-      :not_yet_created =>
-        meaning.created_at(events_of(@journal.log), found.item) is some(at) and now < at
-      :removed(removal) => removal.at <= now and @was_removed(found.item, removal)
-    }
-  }
+  claim if result is some(found) { @has_become(found.item, found.whereabouts, now) }
 
   item = try @resolve(path, cited)
   proof {
@@ -447,7 +441,48 @@ pub fn History.follow(self, path: Str, cited: Moment, now: Moment) -> Followed? 
 // Finds each item that a path named at some moment of the period, and says where it is at `now`.
 // There are several if the path was reused, in the order that they first had it in the period.
 pub fn History.follow_during(self, path: Str, period: Period, now: Moment) -> List<Holder> {
-  holders.of(@journal.tree, path_text.parse(path), period).map((item, periods) => {
+  // It finds every use of the path in the period, however brief, and nothing else.
+  claim every item: Id, at: Moment {
+    result.any(holder => holder.item == item and holder.periods.any(held => held.has(at)))
+      == (period.has(at) and @resolve(path, at) == item)
+  }
+
+  // An item's periods are in order and don't touch. Items come once each, by their first periods.
+  claim every holder in result {
+    holder.periods.size > 0 and descendants.are_apart(holder.periods)
+  }
+
+  claim every j in 0..result.size {
+    every i in 0..j {
+      result[i].item != result[j].item and result[i].periods[0].from < result[j].periods[0].from
+    }
+  }
+
+  // Each has its path at `now`, or is rightly reported as not yet created or as removed.
+  claim every holder in result { @has_become(holder.item, holder.whereabouts, now) }
+
+  // It says the same of an item as following the path from any moment when the item had it.
+  claim every holder in result {
+    every cited: Moment {
+      if holder.periods.any(held => held.has(cited)) {
+        @follow(path, cited, now) == Followed { item: holder.item, whereabouts: holder.whereabouts }
+      }
+    }
+  } by {
+    if @follow(path, cited, now) is some(followed) and followed.item == holder.item {
+      one_answer(self, holder.item, holder.whereabouts, followed.whereabouts, now)
+    }
+  }
+
+  names = path_text.parse(path)
+  found = holders.of(@journal.tree, names, period)
+  prove every item, periods in found { @lives(item, periods[0].from) } by {
+    prove holders.holds(found, item, periods[0].from)
+    meaning.lifetime_shown(@journal.tree, events_of(@journal.log), item)
+    tree.prefix_reaches(@journal.tree, item, names, root, [], periods[0].from)
+  }
+
+  found.map((item, periods) => {
     Holder { item, periods, whereabouts: @whereabouts(item, periods[0].from, now) }
   })
 }
@@ -547,12 +582,27 @@ fn History.spans_of(self, item: Id) -> List<spans.Span> {
 
 // Says what has become of an item that existed at `seen`.
 fn History.whereabouts(self, item: Id, seen: Moment, now: Moment) -> Whereabouts {
+  proved require @lives(item, seen)
+
+  claim @has_become(item, result, now)
+
   if @path_at(item, now) is some(current) {
     :lives_at(current)
   } else if now < seen {
     :not_yet_created
   } else {
     :removed(@removal(item) else panic("an item that has lost its path was removed"))
+  }
+}
+
+// Whether that's what has become of the item at `now`.
+spec fn History.has_become(self, item: Id, whereabouts: Whereabouts, now: Moment) -> Bool {
+  (whereabouts is :lives_at(_)) == @lives(item, now) and match whereabouts {
+    :lives_at(current) => any names: List<Text> {
+      @journal.tree.has_path(item, names, now) and path_text.format(names) == current
+    }
+    :not_yet_created => meaning.created_at(events_of(@journal.log), item) is some(at) and now < at
+    :removed(removal) => period.earliest < removal.at <= now and @was_removed(item, removal)
   }
 }
 

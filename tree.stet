@@ -144,8 +144,22 @@ pub data Tenure { item: Id?, until: Moment? }
 
 // Like `resolve`, but also finds how long the answer lasts.
 pub fn Tree.tenure(self, names: [Text], at: Moment) -> Tenure {
+  claim is_before(at, result.until)
+  claim every later: Moment, item: Id {
+    if at <= later and is_before(later, result.until) {
+      @has_path(item, names, later) == (result.item == item)
+    }
+  }
+
   var found: Id? = root, until: Moment? = none
-  for name in names {
+  for done, name in names {
+    invariant is_before(at, until)
+    invariant every later: Moment, item: Id {
+      if at <= later and is_before(later, until) {
+        @has_path(item, names[..done], later) == (found == item)
+      }
+    }
+
     if found is some(parent) {
       until = sooner(until, @next_handover(parent, name, at))
       found = @child(parent, name, at)
@@ -293,6 +307,13 @@ fn Tree.next_move(self, item: Id, at: Moment) -> Moment? {
 
 // Returns the first moment after `at` when a name in `parent` is taken or given up.
 fn Tree.next_handover(self, parent: Id, name: Str, at: Moment) -> Moment? {
+  claim is_before(at, result)
+  claim every later: Moment {
+    if at <= later and is_before(later, result) {
+      @child(parent, name, later) == @child(parent, name, at)
+    }
+  }
+
   (try (try @children.get(parent)).get(name)).next_change(at)
 }
 
