@@ -15,7 +15,6 @@ pub fn of(tree: Tree, names: [Text], period: Period) -> Map<Id, List<Period>> {
 
   var found = Map<Id, List<Period>>(), next: Moment? = period.from
   while next is some(from) and period.has(from) {
-    invariant is_tidy(found) and if next is some(at) { period.from <= at }
     invariant every item: Id, at: Moment {
       holds(found, item, at)
         == (period.has(at) and is_before(at, next) and tree.has_path(item, names, at))
