@@ -127,6 +127,7 @@ their order. Those, and a refusal's event, are as they were listed before the ca
 |-|-|
 | `resolve(path, at)` | The item that the path named then, if any. |
 | `follow(path, cited, now)` | That item, and its path at `now`, or when and where it was removed. |
+| `follow_during(path, period, now)` | Each item that had the path in the period, when it had it, and what `follow` says has become of it. |
 | `path_at(item, at)` | The item's path then, if it existed. |
 | `paths(item)` | Every path that it has had, oldest first, each with its period. |
 | `lifetime(item)` | The period from its creation to its removal. |
@@ -135,6 +136,44 @@ their order. Those, and a refusal's event, are as they were listed before the ca
 A `Period` includes its `from` and not its `until`, which is none if it has no end. Make one with
 `Period.between(from, until)`, which is none unless `from` comes first, or with `Period { from }`,
 `Period.instant(at)` or `Period.always()`.
+
+Use `follow_during` for a citation that has no exact date, such as one that gives only a year.
+
+```stet
+import local/pathtime { History, Period }
+import time
+
+fn on(date: Str) -> Moment { (time.Date.parse(date) else panic("not a date")).start_of_day() }
+
+fn main() {
+  var history = History.new()
+  _ = history.create(on("2019-01-01"), "/Sales")
+  _ = history.create(on("2019-01-01"), "/Sales/EMEA")
+  history.rename(on("2022-03-01"), "/Sales", "Revenue")
+
+  // A report from some time in 2022 cites /Sales/EMEA.
+  year = Period { from: on("2022-01-01"), until: on("2023-01-01") }
+  holders = history.follow_during("/Sales/EMEA", year, Clock.now())
+  if holders.is_empty() { Console.print("not found") }
+  if holders.size > 1 { Console.print("the path was reused, so it could be any of these") }
+
+  // This prints "had it from 2022-01-01", and then "now at /Revenue/EMEA".
+  for holder in holders {
+    for period in holder.periods { Console.print("had it from {time.date(period.from)}") }
+    match holder.whereabouts {
+      :lives_at(path) => Console.print("now at {path}")
+      :removed(removal) => Console.print("removed from {removal.last_path}")
+      :not_yet_created => Console.print("not created yet")
+    }
+  }
+}
+```
+
+- **A path that was reused in the period gives several items,** in the order that they first had it
+  in the period. The history can't tell which of them a citation meant.
+- Each item comes once. Its `periods` are cut to the one that you asked about, oldest first, and
+  those that touch are given as one.
+- `now` may be before, in or after the period.
 
 ## Saving
 
@@ -162,6 +201,10 @@ backdated change also replays all the later ones, so give many that are out of o
 backdated to the earliest change that it touches, however many steps it has or changes it settles.
 `under` looks at every name that was ever used in each folder that it searches, however short the
 period.
+
+`follow_during` looks only at the path's own names, however many others its folders hold. It costs
+about as much as one `follow` for each time in the period that the path, or that of a folder above
+it, was taken or given up. So if /Current is replaced daily, a year of /Current/x costs 365 of them.
 
 In one run with a million files, recording them all, following them all and searching them all each
 took about two seconds. Depth has no limit, but it adds up, since each event holds a whole path. A
@@ -215,6 +258,10 @@ refusals, or was read back.
 - `follow` stays with the item that had the path on the cited date, whoever has taken it since. It
   gives the item's current path if it has one. Otherwise it rightly says that the item hasn't been
   created yet, or gives the date of its removal and its last path.
+- `follow_during` reports an item for a moment exactly if that's in the period and the item had the
+  path then. Items come once each, in the order of their first periods, and an item's periods are in
+  order and don't touch. What it says has become of an item is what `follow` says from any moment of
+  those periods, so for a single instant the two agree.
 - `under` reports an item for a moment exactly if that's in the period, the ancestor existed then,
   and the item was below it. Items come once each, by id, with periods that are in order and don't
   touch.

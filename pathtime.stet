@@ -447,6 +447,15 @@ pub fn History.follow_during(self, path: Str, period: Period, now: Moment) -> Li
       == (period.has(at) and @resolve(path, at) == item)
   }
 
+  // This follows from the claim above, but it takes an importer a long search to see it.
+  claim every at: Moment {
+    if period.has(at) and @resolve(path, at) is not none { not result.is_empty() }
+  } by {
+    if period.has(at) and @resolve(path, at) is some(item) {
+      prove result.any(holder => holder.item == item and holder.periods.any(held => held.has(at)))
+    }
+  }
+
   // An item's periods are in order and don't touch. Items come once each, by their first periods.
   claim every holder in result {
     holder.periods.size > 0 and descendants.are_apart(holder.periods)
@@ -582,9 +591,8 @@ fn History.spans_of(self, item: Id) -> List<spans.Span> {
 
 // Says what has become of an item that existed at `seen`.
 fn History.whereabouts(self, item: Id, seen: Moment, now: Moment) -> Whereabouts {
-  proved require @lives(item, seen)
-
-  claim @has_become(item, result, now)
+  // This isn't a `proved require`, which an importer can't prove again inside a closure.
+  claim if @lives(item, seen) { @has_become(item, result, now) }
 
   if @path_at(item, now) is some(current) {
     :lives_at(current)

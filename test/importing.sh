@@ -26,6 +26,7 @@ expect_release <<END
 /b/d
 /a
 false 2
+true
 END
 
 # Prints the example in README.md that has this number.
@@ -45,4 +46,10 @@ END
 example 2 > src/main.stet
 expect_release <<END
 1 settled, at /Current/budget
+END
+
+example 3 > src/main.stet
+expect_release <<END
+had it from 2022-01-01
+now at /Revenue/EMEA
 END

@@ -17,6 +17,14 @@ fn current_path(history: History, path: Str, cited: Moment, now: Moment) -> Text
   history.path_at(item, now)
 }
 
+fn was_in_use(history: History, path: Str, period: Period) -> Bool {
+  claim every at: Moment {
+    if period.has(at) and history.resolve(path, at) is not none { result }
+  }
+
+  not history.follow_during(path, period, period.from).is_empty()
+}
+
 fn listed_path(history: History, item: Id, at: Moment) -> Text? {
   claim result == history.path_at(item, at)
 
@@ -51,4 +59,5 @@ fn main() {
   Console.print(current_path(history, "/a", day(1), day(5)) else "gone")
   Console.print(listed_path(history, item, day(1)) else "never")
   Console.print("{exists_at(history, item, day(0))} {contents(history, root, day(5)).size}")
+  Console.print("{was_in_use(history, "/d", Period.always())}")
 }
