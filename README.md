@@ -218,8 +218,8 @@ file, and bear in mind that the memory can grow with the square of it.
 ## What's proved
 
 An item "has a path" at a moment if its name and its ancestors' names at that moment spell it out.
-All of this holds for every history, including one that has had backdated changes, corrections or
-refusals, or was read back.
+An "event" is a change as it's stored. All of this holds for every history, including one that has
+had backdated changes, corrections or refusals, or was read back.
 
 **Recording**
 - At every moment, each item has the name and the parent that the events up to then give it.
@@ -240,11 +240,15 @@ refusals, or was read back.
   it returns one with the same changes, paths and next id, so the same ids are retired.
 
 **Correcting**
-- An id never passes to another item. One that was given out before a correction has a creation
-  after it exactly if its creation stands, or is replaced by a creation. Every other new creation
-  gets an id that was never given out.
-- A change that no step names is still there, with its date and any name that it gives, and with its
-  id if it's a creation. Unless the correction goes by paths, it has the same item and parent too.
+- An id never passes to another item. A creation that no step names keeps its id. The id of one
+  that's withdrawn, or replaced by another kind of change, is retired for good. The id of one that's
+  replaced by a creation stays in use, but that it goes to that very replacement is only tested.
+- The id that's returned for a step that creates an item is the old one if the step replaces a
+  creation, and otherwise one that was never given out.
+- A change that no step names is still there, with its date and any name that it gives. Unless the
+  correction goes by paths, it has the same item and parent too. This is only tested for a change
+  that looks like another of the same moment. Identical events look alike. When going by paths, so
+  do any two removals, any two moves, and two renames to the same name.
 - An accepted correction alters no item's path at any moment before the earliest that it touches.
 - A refusal leaves the same events, the same paths at every moment, and the same next id.
 
@@ -271,16 +275,22 @@ refusals, or was read back.
   internal checks still run, and would panic at a bug.
 - meaning.stet and recording.stet define what an event and a change mean, and which are possible.
   That those definitions are the right ones is only tested.
-- Of a correction, these are only tested: when it's accepted; that it adds and withdraws just what
-  its steps say, in the right order; which of several events that are alike a step names; what it
-  settles, and the rest of its result; and that going by paths is accepted and gives the same paths
-  whenever a new history would accept the changes that stand.
-- Also only tested: that changes with moments of their own, if they're accepted both in date order
-  and in another, give the items the same paths in both; which reason and subject a refusal gives,
-  and its message; writing events as JSON or bytes and reading them; that a history is `==` to its
-  old self after a refusal or after being read back; that a program that imports the package can be
-  released; and that lookups, searches and corrections don't slow down faster than the history and
-  the answer grow. The other costs are only measured.
+- Of a correction, these are only tested:
+  - when it's accepted;
+  - that it adds and withdraws just what its steps say, in the right order;
+  - which of several identical events a step names;
+  - what it settles, and the rest of its result;
+  - that if a new history would accept the changes that stand, going by paths is accepted too, and
+    gives the same paths.
+- These are only tested as well:
+  - that changes which each have their own moment give the same paths in any order that's accepted,
+    provided that date order is accepted too;
+  - which reason, subject and message a refusal gives;
+  - writing events as JSON or bytes, and reading them;
+  - that a history is `==` to its old self after a refusal, or after being read back;
+  - that a program that imports the package can be released;
+  - that lookups, searches and corrections don't slow down faster than the history and the answer
+    grow. The other costs are only measured.
 
 The main tests compare random histories with a plain model that keeps each whole path as text. They
 use backdated changes, batches and corrections, dates from a microsecond to centuries apart, names
