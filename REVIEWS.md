@@ -34,3 +34,60 @@ README.md gives the rule or the cost behind each of these, so none is counted as
    0.02 s. The first example in README.md records one change at a time.
 5. **A small file can take much time and memory.** 0.9 MB of JSON for a chain of 10,000 items, with
    no paths in its events, takes 5 s and 112 MB to read and search. Only the caller can limit that.
+
+## 2027-01-07, at 698efb9
+
+**One bug, of speed. No wrong answer and no lost data.** This looked where the review above didn't,
+from programs that import the package.
+
+- 1,557 random histories, of up to about 90,000 events with thousands at one moment, agreed with a
+  new model. This time that included each refusal's subject and reason, what a correction returns
+  and settles, `lifetime`, and corrections of many steps.
+- 400 histories were saved by each of four earlier releases, as JSON and as bytes, inside a record
+  of the caller's. All read back with the same ids and answers. The last release writes the same
+  files as this one, and those from before events had paths read them as README.md says.
+- A history of 4.5 million files read back from 1.2 GB of JSON, and from bytes.
+- 300 random histories gave the same answers natively, in JavaScript and in Wasm.
+
+### Bug: `under` slows down with items that were never under the ancestor
+**Input.** Each issue of a daily paper is drafted inside the one before it. Create /issue0 on day 0.
+Then for each n from 0 to 3,649, in this order:
+- on day n, create 100 files in /issue{n}, and create /issue{n}/issue{n+1};
+- on day n + 1, move /issue{n}/issue{n+1} into "/".
+
+Call `under(issue, Period.always())` for each of the 3,651 issues.
+
+**Right answer.** Each issue has had at most 101 items under it: its files, and the next issue while
+that was empty. That should take about a second in all. README.md says that a search looks at the
+names in each folder that it searches, and gives no hint that those may be folders that were never
+under the ancestor. One search of the root lists the whole history in 0.3 s. If the drafts are made
+in /Drafts instead, the same 3,651 searches take 0.08 s.
+
+**What it did.** The answers had the right sizes, but took **185 s**. The first issue's 101 items
+took 87 ms, against 0.04 ms for its 100 with /Drafts.
+
+It doesn't need that pattern. Make a random tree of 20,000 folders, six deep, and move random ones
+into random folders that are at about their own depth. After 20,000 moves, searching every folder
+over all time takes 2 s and finds 318,000 stretches. After 40,000 moves it finds 673,000, and takes
+**583 s**.
+
+### For the owner to decide
+The five above are still open. These are new, worst first, and none is counted as a bug.
+
+6. **There's no quick way to record a log that has some bad lines.** Record 20,000 creations, a
+   minute apart, and then the same again one at a time, skipping the refusals. The first pass takes
+   0.02 s and the second **134 s**, though it changes nothing. `record_all` doesn't help here, since
+   it names only the first bad change. With 1,000 bad lines in 100,000, dropping each one that it
+   names and trying again takes 44 s. Should a call list every change that it would refuse?
+7. **A search of one day slows down with the folder's whole past,** as README.md warns. If
+   100 files with new names pass through /Inbox daily for ten years, listing each day's takes 25 s
+   in all. One search over all time finds the same files in 0.3 s.
+8. **An empty path is the root,** as in item 2. Moving /Sales/EMEA into "", as from a blank cell, is
+   accepted and puts it at /EMEA. A blank citation is found, living at "/", so a link checker would
+   pass it.
+9. **`Period { from, until }` panics unless `from` comes first,** as for a report whose first and
+   last dates are the same day. README.md's example of `follow_during` builds its period that way,
+   and doesn't mention the panic. `Period.between` is the safe way.
+10. **Upgrading from before corrections stops the build of a program that saves a `History`.**
+    `stet check` fails with `old-bytes`, and asks the caller to vouch that old data reads as it did.
+    It does, but README.md doesn't say that the `stet accept … History:same` that's offered is safe.
