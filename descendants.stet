@@ -32,6 +32,11 @@ pub fn of(tree: Tree, ancestor: Id, period: Period) -> List<Descendant> {
 
   claim is_tidy(result)
 
+  // It never looks into a folder that wasn't under the ancestor in the period.
+  claim before Tree.children_during(_, folder, _) {
+    any at: Moment { period.has(at) and tree.reaches(folder, ancestor, at) }
+  }
+
   var stays = Stays(), rosters = Rosters.new()
   spec var now = period.from
   all = crossings(tree, ancestor, period)

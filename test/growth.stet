@@ -4,7 +4,8 @@
 // Each job is timed once on a large history, and as many times on a small one as makes the same
 // number of events. So the two times are alike unless the work grows faster than the history.
 
-import pathtime { Change, History, Id, Period, Step }
+import pathtime { Action, Change, History, Id, Period, Step }
+import random { Rng }
 
 const small_size = 250
 const scale = 16
@@ -146,6 +147,63 @@ fn check_growth<E>(job: Str, small: Sample, large: Sample, is_right: fn(Sample) 
   }
 }
 
+// Checks a job that what the large history adds shouldn't slow down at all.
+fn check_no_growth<E>(
+  job: Str,
+  edit small: History,
+  edit large: History,
+  is_right: fn(edit History) -> Bool fails E,
+) {
+  repeats = 200  // Once is too quick to time.
+  for attempt in 1..=tries {
+    on_small = time_of(job, repeats, () => is_right(edit small))
+    on_large = time_of(job, repeats, () => is_right(edit large))
+    if on_large <= on_small * most_slowdown { return }
+    if attempt == tries { fail TooSlow { job, on_small, on_large } }
+  }
+}
+
+const folder_count = 12
+const last_day = 30
+
+// The folders /1, /2 and so on, whose names are their ids, are created on day 0. They're then moved
+// or removed at random, often several at one moment.
+fn reorganized(edit rng: Rng) -> History {
+  var history = History.new()
+  for number in 1..=folder_count { _ = history.create(day(0), "/{number}") }
+  for n in 1..=last_day {
+    for _ in 0..rng.below(4) {
+      path = history.path_at(Id(rng.between(1, folder_count)), day(n)) else continue
+      parent = history.path_at(Id(rng.below(folder_count + 1)), day(n)) else continue
+      action: Action = if rng.below(30) == 0 { :remove } else { :move(parent) }
+      _ = history.record(Change { at: day(n), path, action }) catch _ { continue }
+    }
+  }
+
+  history
+}
+
+// Fills each folder that a random search doesn't find.
+fn check_searches_ignore_other_folders() {
+  for seed in 0..200 {
+    var rng = random.new(u32(seed)), small = reorganized(edit rng), large = copy small
+    ancestor = Id(rng.between(1, folder_count))
+    from = rng.below(last_day)
+    period = Period { from: day(from), until: day(from + rng.between(1, last_day)) }
+    found = small.under(ancestor, period)
+    for number in 1..=folder_count {
+      if Id(number) == ancestor or found.any(one => one.item == Id(number)) { continue }
+      _ = large.record_all(List.filled_by(small_size, n => {
+        Change { at: day(0), path: "/{number}/file{n}", action: :create }
+      }))
+    }
+
+    check_no_growth("search random history {seed}", edit small, edit large, history => {
+      history.under(ancestor, period) == found
+    })
+  }
+}
+
 fn check_corrections() {
   (small, large) = (sample([:rename_file], small_size), sample([:rename_file], small_size * scale))
   check_growth("replace every creation at once", small, large, replace_all_at_once)
@@ -161,6 +219,7 @@ fn check_following_over_all_time() {
 }
 
 fn main() {
+  check_searches_ignore_other_folders()
   check_corrections()
   check_following_over_all_time()
   for choice in 0..1 << Activity.all.size {
