@@ -33,6 +33,8 @@
     briefly, and never otherwise.
 14. Over a period of a single instant, that gives the same item and whereabouts as following the
     path from that moment.
+15. The time of a search doesn't grow with the contents of folders that were never under the
+    ancestor in the period.
 
 ## Other rules
 - Changes may arrive out of date order.

@@ -199,8 +199,10 @@ the item has. So do `resolve`, `follow`, `path_at` and `lifetime`, however many 
 backdated change also replays all the later ones, so give many that are out of order to
 `record_all`, which replays them once. A correction costs about as much as one batch that's
 backdated to the earliest change that it touches, however many steps it has or changes it settles.
-`under` looks at every name that was ever used in each folder that it searches, however short the
-period.
+
+`under` searches the ancestor and the folders that were under it in the period, and looks into no
+other. It looks at every name that was ever used in those, however short the period. It also climbs
+the path of each item that comes in or leaves.
 
 `follow_during` looks only at the path's own names, however many others its folders hold. It costs
 about as much as one `follow` for each time in the period that the path, or that of a folder above
@@ -268,7 +270,7 @@ had backdated changes, corrections or refusals, or was read back.
   those periods, so for a single instant the two agree.
 - `under` reports an item for a moment exactly if that's in the period, the ancestor existed then,
   and the item was below it. Items come once each, by id, with periods that are in order and don't
-  touch.
+  touch. It lists the contents of no folder but the ancestor and those that it reports.
 
 **Where the proofs stop**
 - They cover calls that return or refuse. That no call panics or runs forever is only tested. A few

@@ -2,21 +2,19 @@
 //
 // The search goes through the moments when something may have come in or gone out, and only visits
 // an item's subtree if it really did. So a large folder that's often moved around inside the
-// ancestor is visited once, and not once for each move.
+// ancestor is visited once, and not once for each move. It learns of those moments from each folder
+// as that first comes in, and so never looks into one that doesn't.
 
-part proofs/crossings, proofs/stays
+part proofs/stays
 
+import ./crossings { Agenda, Crossing }
 import ./period { Period, is_before }
 import ./rosters { Rosters }
-import ./timeline { Run }
 import ./tree { Id, Levels, Tree }
 
 // An item, and when it was under the ancestor. The periods are oldest first, never touch, and are
 // cut to the period that was asked about.
 pub data Descendant { item: Id, periods: List<Period> }
-
-// A moment when an item took a place or left one.
-data Crossing { at: Moment, item: Id }
 
 // When each item has been under the ancestor, as far as the search has gone. An item that's inside
 // at present has a last period that runs to the end of the search.
@@ -37,27 +35,55 @@ pub fn of(tree: Tree, ancestor: Id, period: Period) -> List<Descendant> {
     any at: Moment { period.has(at) and tree.reaches(folder, ancestor, at) }
   }
 
-  var stays = Stays(), rosters = Rosters.new()
+  var stays = Stays(), rosters = Rosters.new(), agenda = Agenda.new()
+  agenda.watch(tree, ancestor, period)
   spec var now = period.from
-  all = crossings(tree, ancestor, period)
   spec search = Search { tree, ancestor, period }
-  proof starts(search, all, stays)
-  for done, crossing in all {
-    invariant period.has(now) and every i, other in all {
-      if i < done { other.at <= now } else { now <= other.at }
-    }
+  proof starts(search, stays, agenda)
+  loop {
+    invariant period.has(now) and is_watched(search, stays, agenda, now)
 
     // The record is right before `now`. Whatever is wrong at `now` has a crossing still to come, or
     // is under something that has.
-    invariant is_settled(search, stays, now) and is_explained(search, stays, all, done, now)
+    invariant is_settled(search, stays, now) and is_explained(search, stays, agenda, now)
+    invariant rosters.are_right(tree, period, now)
 
-    proof if now < crossing.at { advances(search, stays, all, done, now, crossing.at) }
+    spec waiting = agenda
+    crossing = agenda.pop() else {
+      proof right_until(search, stays, waiting, now, none)
+      return in_order(stays)
+    }
+
+    proof {
+      if now < crossing.at { advances(search, stays, waiting, now, crossing.at) }
+      stays_watched(search, stays, waiting, agenda, now, crossing.at)
+    }
+
     spec now = crossing.at
-    spread(tree, ancestor, period, edit stays, edit rosters, crossing)
+    if is_out_of_step(tree, ancestor, stays, crossing) {
+      spread(tree, ancestor, period, edit stays, edit rosters, edit agenda, crossing)
+    } else {
+      proof in_step(search, stays, crossing)
+    }
   }
+}
 
-  proof right_until(search, stays, all, all.size, now, none)
-  in_order(stays)
+// Whether the record has an item inside and its parent outside, or the other way around. If not,
+// the item needs nothing of its own, so there's no need to climb through the folders above it.
+fn is_out_of_step(tree: Tree, ancestor: Id, stays: Stays, crossing: Crossing) -> Bool {
+  (at, item) = (crossing.at, crossing.item)
+
+  // The ancestor may have been under one of its own descendants at another time.
+  if item == ancestor { return false }
+
+  is_parent_inside = tree.place(item, at)?.parent is some(parent)
+    and (parent == ancestor or is_noted(stays, parent, at))
+  is_noted(stays, item, at) != is_parent_inside
+}
+
+// Whether the record has an item inside, at the moment that the search has got to.
+fn is_noted(stays: Stays, item: Id, now: Moment) -> Bool {
+  stays.get(item) is some(periods) and periods[periods.size - 1].has(now)
 }
 
 // Brings an item up to date at its crossing, along with whatever it has taken in or out with it.
@@ -67,6 +93,7 @@ fn spread(
   period: Period,
   edit stays: Stays,
   edit rosters: Rosters,
+  edit agenda: Agenda,
   crossing: Crossing,
 ) {
   spec search = Search { tree, ancestor, period }
@@ -74,16 +101,22 @@ fn spread(
   proved require tree.has_no_cycles() and period.has(crossing.at) and crossing.item != ancestor
   proved require is_settled(search, stays, crossing.at)
   proved require rosters.are_right(tree, period, crossing.at)
+  proved require is_watched(search, stays, agenda, crossing.at)
 
   claim is_settled(search, stays, crossing.at)
   claim rosters.are_right(tree, period, crossing.at)
+  claim is_watched(search, stays, agenda, crossing.at)
+  claim every other: Crossing { not (old agenda).has(other) or agenda.has(other) }
   claim every item: Id { is_no_worse(search, old stays, stays, crossing, item) }
+  claim before Tree.children_during(_, folder, _) { search.has_found(folder) }
 
   at = crossing.at
   is_inside = tree.is_within(crossing.item, ancestor, at)
   rest = Period { from: at, until: period.until }
   var pending: List<Id> = [crossing.item]
   while pending.pop() is some(item) {
+    invariant is_watched(search, stays, agenda, at)
+    invariant every other: Crossing { not (old agenda).has(other) or agenda.has(other) }
     invariant every other in pending { is_under(tree, other, ancestor, at) == is_inside }
     invariant every other: Id {
       if is_wrong(search, stays, other, at) { is_wrong(search, old stays, other, at) }
@@ -94,7 +127,12 @@ fn spread(
     }
 
     spec waiting = pending
+    is_first_time = not stays.has(item)
     if not mark(proof_only(search), edit stays, item, rest, is_inside) { continue }
+
+    spec earlier = agenda
+    if is_first_time { agenda.watch(tree, item, rest) }
+    proof crossings.still_covers(tree, earlier, agenda, rest, rest)
 
     proof children_follow(search, item, at)
     children = rosters.children(tree, period, item, at)
@@ -126,7 +164,11 @@ fn mark(
 
   claim is_settled(search, stays, rest.from)
   claim result == is_wrong(search, old stays, item, rest.from)
-  claim if result { item != search.ancestor }
+  claim if result { item != search.ancestor and search.has_found(item) }
+  claim every other: Id {
+    stays.has(other) == ((old stays).has(other) or (result and other == item))
+  }
+
   claim every other: Id {
     is_wrong(search, stays, other, rest.from)
       == (other != item and is_wrong(search, old stays, other, rest.from))
@@ -135,7 +177,7 @@ fn mark(
   at = rest.from
   proof unfold is_settled(search, stays, at)
   prove are_settled(search, item, periods_of(stays, item), at)
-  was_inside = stays.get(item) is some(periods) and periods[periods.size - 1].has(at)
+  was_inside = is_noted(stays, item, at)
   prove was_inside == holds(stays, item, at)
   if was_inside == is_inside { return false }
 
@@ -162,88 +204,6 @@ fn in_order(stays: Stays) -> List<Descendant> {
   var found = stays.map((item, periods) => Descendant { item, periods })
   found.sort_by_int(descendant => Int(descendant.item))
   found
-}
-
-// Returns, in date order, the crossings of each item that may have been under the ancestor. Some
-// weren't, since an item may only have been in its parent while that was somewhere else.
-fn crossings(tree: Tree, ancestor: Id, period: Period) -> List<Crossing> {
-  claim every j in 0..result.size {
-    every i in 0..j { result[i].at <= result[j].at }
-  }
-
-  claim every crossing in result { period.has(crossing.at) and crossing.item != ancestor }
-  claim every item: Id, at: Moment {
-    if period.has(at) and is_under(tree, item, ancestor, at) {
-      is_watched(tree, period, result, item, at)
-    }
-  }
-
-  var found = List<Crossing>(), seen = Set<Id>(), pending: List<Id> = [ancestor]
-  while pending.pop() is some(parent) {
-    invariant every item: Id, at: Moment {
-      if period.has(at)
-          and item != ancestor
-          and tree.parent(item, at) is some(above)
-          and (above == ancestor or seen.has(above))
-          and not pending.has(above) {
-        seen.has(item) and is_watched(tree, period, found, item, at)
-      }
-    }
-
-    spec earlier = found
-    visit(tree, ancestor, period, parent, edit found, edit seen, edit pending)
-    proof still_watched(tree, period, earlier, found)
-  }
-
-  spec unsorted = found
-  proof all_watched(tree, ancestor, period, found, seen)
-  found.sort_by_int(crossing => crossing.at.micros())
-  proof still_watched(tree, period, unsorted, found)
-  found
-}
-
-// Adds the crossings of a parent's children, and queues those that haven't been seen.
-fn visit(
-  tree: Tree,
-  ancestor: Id,
-  period: Period,
-  parent: Id,
-  edit found: List<Crossing>,
-  edit seen: Set<Id>,
-  edit pending: List<Id>,
-) {
-  proved require every crossing in found { period.has(crossing.at) and crossing.item != ancestor }
-
-  claim every crossing in found { period.has(crossing.at) and crossing.item != ancestor }
-  claim (old found).is_prefix_of(found) and (old pending).is_prefix_of(pending)
-  claim every item: Id {
-    if (old seen).has(item) { seen.has(item) } else { not seen.has(item) or pending.has(item) }
-  }
-
-  claim every item: Id, at: Moment {
-    if period.has(at) and item != ancestor and tree.parent(item, at) == parent {
-      seen.has(item) and is_watched(tree, period, found, item, at)
-    }
-  }
-
-  runs = tree.children_during(parent, period)
-  for done, run in runs {
-    invariant every i in 0..done {
-      runs[i].value == ancestor or (seen.has(runs[i].value) and has_ends(period, found, runs[i]))
-    }
-
-    (item, held) = (run.value, run.period)
-
-    // The ancestor may have been under one of its own descendants at another time.
-    if item == ancestor { continue }
-
-    found.push(Crossing { at: held.from, item })
-    if held.until is some(at) and period.has(at) { found.push(Crossing { at, item }) }
-    if not seen.has(item) {
-      seen.add(item)
-      pending.push(item)
-    }
-  }
 }
 
 // Whether an item is below `ancestor`, at any depth.

@@ -13,6 +13,10 @@ spec fn holds(stays: Stays, item: Id, at: Moment) -> Bool {
 
 spec fn Search.finds(self, item: Id, at: Moment) -> Bool { is_under(@tree, item, @ancestor, at) }
 
+spec fn Search.has_found(self, item: Id) -> Bool {
+  any at: Moment { @period.has(at) and @finds(item, at) }
+}
+
 spec fn is_wrong(search: Search, stays: Stays, item: Id, at: Moment) -> Bool {
   holds(stays, item, at) != search.finds(item, at)
 }
@@ -44,19 +48,12 @@ spec fn is_settled(search: Search, stays: Stays, now: Moment) -> Bool {
     and every _, periods in stays { periods.size > 0 }
 }
 
-spec fn is_explained(
-  search: Search,
-  stays: Stays,
-  all: [Crossing],
-  done: Int,
-  now: Moment,
-) -> Bool {
+spec fn is_explained(search: Search, stays: Stays, agenda: Agenda, now: Moment) -> Bool {
   opaque
 
   every item: Id {
     if is_wrong(search, stays, item, now) {
-      has_wrong_parent(search, stays, item, now)
-        or any i in max(done, 0)..all.size { all[i].item == item and all[i].at == now }
+      has_wrong_parent(search, stays, item, now) or agenda.has(Crossing { at: now, item })
     }
   }
 }
@@ -78,17 +75,93 @@ spec fn is_no_worse(
   }
 }
 
-// What `crossings` claims.
-spec fn Search.is_covered_by(self, all: [Crossing]) -> Bool {
-  (every crossing in all { @period.has(crossing.at) }) and every item: Id, at: Moment {
-    if @period.has(at) and @finds(item, at) { is_watched(@tree, @period, all, item, at) }
+// Whether the agenda has all that happens after `now` in the ancestor and in each item that has
+// been under it, and nothing that's past.
+spec fn is_watched(search: Search, stays: Stays, agenda: Agenda, now: Moment) -> Bool {
+  search.period.has(now)
+    and (every crossing: Crossing {
+      if agenda.has(crossing) { now <= crossing.at and search.period.has(crossing.at) }
+    })
+    and every folder: Id {
+      if folder == search.ancestor or stays.has(folder) {
+        agenda.covers(search.tree, folder, Period { from: now, until: search.period.until })
+      }
+    }
+}
+
+proof fn starts(search: Search, stays: Stays, agenda: Agenda) {
+  spec from = search.period.from
+
+  require stays.is_empty(),
+    every item: Id {
+      if search.tree.parent(item, from) == search.ancestor {
+        agenda.has(Crossing { at: from, item })
+      }
+    }
+
+  claim is_settled(search, stays, from) and is_explained(search, stays, agenda, from)
+
+  prove every item: Id {
+    if is_wrong(search, stays, item, from) {
+      has_wrong_parent(search, stays, item, from) or agenda.has(Crossing { at: from, item })
+    }
+  } by {
+    tree.climb(search.tree, item, search.ancestor, from)
   }
 }
 
-proof fn starts(search: Search, all: [Crossing], stays: Stays) {
-  require stays.is_empty(), search.is_covered_by(all)
-  claim is_settled(search, stays, search.period.from)
-  claim is_explained(search, stays, all, 0, search.period.from)
+proof fn stays_watched(
+  search: Search,
+  stays: Stays,
+  before: Agenda,
+  after: Agenda,
+  now: Moment,
+  next: Moment,
+) {
+  require is_watched(search, stays, before, now), search.period.has(next), now <= next
+  require every crossing: Crossing {
+    if after.has(crossing) {
+      before.has(crossing) and next <= crossing.at
+    } else {
+      not before.has(crossing) or crossing.at <= next
+    }
+  }
+
+  claim is_watched(search, stays, after, next)
+
+  until = search.period.until
+  crossings.still_covers(
+    search.tree,
+    before,
+    after,
+    Period { from: now, until },
+    Period { from: next, until },
+  )
+}
+
+proof fn noted_rightly(search: Search, stays: Stays, item: Id, now: Moment) {
+  require is_settled(search, stays, now), search.period.has(now)
+  claim is_noted(stays, item, now) == holds(stays, item, now)
+
+  unfold is_settled(search, stays, now)
+  prove are_settled(search, item, periods_of(stays, item), now)
+}
+
+// An item that's in step with its parent is only wrong if that is too.
+proof fn in_step(search: Search, stays: Stays, crossing: Crossing) {
+  spec at = crossing.at
+  spec item = crossing.item
+
+  require is_settled(search, stays, at), search.period.has(at)
+  require not is_out_of_step(search.tree, search.ancestor, stays, crossing)
+
+  claim if is_wrong(search, stays, item, at) { has_wrong_parent(search, stays, item, at) }
+
+  unfold is_settled(search, stays, at)
+  prove are_settled(search, item, periods_of(stays, item), at)
+  tree.climb(search.tree, item, search.ancestor, at)
+  noted_rightly(search, stays, item, at)
+  if search.tree.parent(item, at) is some(parent) { noted_rightly(search, stays, parent, at) }
 }
 
 proof fn children_follow(search: Search, parent: Id, at: Moment) {
@@ -138,27 +211,34 @@ proof fn none_wrong_in(search: Search, stays: Stays, levels: Int, item: Id, top:
 proof fn goes_wrong(
   search: Search,
   stays: Stays,
-  all: [Crossing],
+  agenda: Agenda,
   now: Moment,
   at: Moment,
   item: Id,
 ) {
-  require search.is_covered_by(all),
+  require is_watched(search, stays, agenda, now),
     is_settled(search, stays, now),
     search.period.has(now),
     search.period.has(at),
     now <= at
   require every other: Id { not is_wrong(search, stays, other, now) }
   require is_wrong(search, stays, item, at)
-  claim has_wrong_parent(search, stays, item, at)
-    or any crossing in all { crossing.item == item and now < crossing.at <= at }
+  claim has_wrong_parent(search, stays, item, at) or any crossing: Crossing {
+    agenda.has(crossing) and crossing.item == item and now < crossing.at <= at
+  }
 
   carries_on(search, stays, now, at, item)
-  unfold is_watched(search.tree, search.period, all, item, now)
-  unfold is_watched(search.tree, search.period, all, item, at)
   tree.climb(search.tree, item, search.ancestor, now)
   tree.climb(search.tree, item, search.ancestor, at)
-  if search.tree.parent(item, at) is some(parent) { carries_on(search, stays, now, at, parent) }
+  rest = Period { from: now, until: search.period.until }
+  if search.tree.parent(item, now) is some(parent) {
+    unfold agenda.covers(search.tree, parent, rest)
+  }
+
+  if search.tree.parent(item, at) is some(parent) {
+    unfold agenda.covers(search.tree, parent, rest)
+    carries_on(search, stays, now, at, parent)
+  }
 }
 
 proof fn carries_on(search: Search, stays: Stays, now: Moment, at: Moment, item: Id) {
@@ -173,23 +253,13 @@ proof fn carries_on(search: Search, stays: Stays, now: Moment, at: Moment, item:
 }
 
 // Once a moment's crossings are done, the record is right until the next one.
-proof fn right_until(
-  search: Search,
-  stays: Stays,
-  all: [Crossing],
-  done: Int,
-  now: Moment,
-  next: Moment?,
-) {
+proof fn right_until(search: Search, stays: Stays, agenda: Agenda, now: Moment, next: Moment?) {
   require search.tree.has_no_cycles(),
-    search.is_covered_by(all),
+    is_watched(search, stays, agenda, now),
     search.period.has(now),
-    is_before(now, next),
-    done >= 0
-  require is_settled(search, stays, now), is_explained(search, stays, all, done, now)
-  require every i, crossing in all {
-    if i < done { crossing.at <= now } else { not is_before(crossing.at, next) }
-  }
+    is_before(now, next)
+  require is_settled(search, stays, now), is_explained(search, stays, agenda, now)
+  require every crossing: Crossing { not (agenda.has(crossing) and is_before(crossing.at, next)) }
 
   claim every item: Id, at: Moment {
     if is_before(at, next) {
@@ -207,7 +277,7 @@ proof fn right_until(
       prove every other: Id {
         if is_wrong(search, stays, other, at) { has_wrong_parent(search, stays, other, at) }
       } by {
-        goes_wrong(search, stays, all, now, at, other)
+        goes_wrong(search, stays, agenda, now, at, other)
       }
 
       none_wrong(search, stays, at)
@@ -215,35 +285,24 @@ proof fn right_until(
   }
 }
 
-proof fn advances(
-  search: Search,
-  stays: Stays,
-  all: [Crossing],
-  done: Int,
-  now: Moment,
-  next: Moment,
-) {
+proof fn advances(search: Search, stays: Stays, agenda: Agenda, now: Moment, next: Moment) {
   require search.tree.has_no_cycles(),
-    search.is_covered_by(all),
+    is_watched(search, stays, agenda, now),
     search.period.has(now),
     search.period.has(next),
-    now < next,
-    done >= 0
-  require is_settled(search, stays, now), is_explained(search, stays, all, done, now)
-  require every i, crossing in all {
-    if i < done { crossing.at <= now } else { next <= crossing.at }
-  }
+    now < next
+  require is_settled(search, stays, now), is_explained(search, stays, agenda, now)
+  require every crossing: Crossing { not (agenda.has(crossing) and crossing.at < next) }
 
-  claim is_settled(search, stays, next) and is_explained(search, stays, all, done, next)
+  claim is_settled(search, stays, next) and is_explained(search, stays, agenda, next)
 
-  right_until(search, stays, all, done, now, next)
+  right_until(search, stays, agenda, now, next)
 
   prove every item: Id {
     if is_wrong(search, stays, item, next) {
-      has_wrong_parent(search, stays, item, next)
-        or any i in done..all.size { all[i].item == item and all[i].at == next }
+      has_wrong_parent(search, stays, item, next) or agenda.has(Crossing { at: next, item })
     }
   } by {
-    goes_wrong(search, stays, all, now, next, item)
+    goes_wrong(search, stays, agenda, now, next, item)
   }
 }
