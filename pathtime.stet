@@ -235,6 +235,7 @@ pub fn History.record(edit self, change: Change) -> Id fails Refusal {
   }
 
   claim if succeeds and change.action is :create { (old self).has_never_had(result) }
+  claim if has_blank_path(change) { fails }
 
   spec before = events_of(@journal.log)
   spec retired = @retired_count()
@@ -272,6 +273,11 @@ pub fn History.record_all(edit self, changes: [Change]) -> List<Id> fails Refusa
         not (changes[j].action is :create and result[j] == result[i])
       }
     }
+  }
+
+  // No change that's given a blank path is accepted.
+  claim if succeeds {
+    every change in changes { not has_blank_path(change) }
   }
 
   // No id is retired, and none that was comes back.
@@ -335,6 +341,11 @@ pub fn History.correct(edit self, steps: [Step], on_reuse: OnReuse = :refuse) ->
       and every n, step in steps { has_right_id(step, result.items[n], old @created_count) }
   }
 
+  // No change that's given a blank path is accepted.
+  claim every step in steps {
+    if succeeds and step.new_change() is some(change) { not has_blank_path(change) }
+  }
+
   // Every path from before the earliest moment that it touches means what it did.
   claim every item: Id, names: List<Text>, at: Moment {
     if succeeds and is_untouched(steps, at) {
@@ -391,6 +402,9 @@ pub fn History.resolve(self, path: Str, at: Moment) -> Id? {
   claim every item: Id {
     @journal.tree.has_path(item, path_text.parse(path), at) == (result == item)
   }
+
+  // A blank path never names an item. The claims on following a path rest on this call.
+  claim if path.is_empty() { result is none }
 
   @journal.tree.resolve(path_text.parse(path), at)
 }

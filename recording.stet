@@ -38,6 +38,10 @@ spec fn event_meant(past: [Event], change: Change, new_id: Id) -> Event? {
   Event { at: change.at, item: try named(past, names), effect, item_path, parent_path }
 }
 
+spec fn has_blank_path(change: Change) -> Bool {
+  change.path.size == 0 or (change.action is :move(parent) and parent.size == 0)
+}
+
 // The event that a change adds to a history, whose later events don't affect its paths. `retired`
 // is how many of its ids have no creation.
 spec fn added(events: [Event], retired: Int, change: Change) -> Event? {

@@ -25,15 +25,19 @@ const name_sets: List<List<Text>> = [
 
 fn pick(edit rng: Rng, texts: [Text]) -> Text { texts[rng.below(texts.size)] }
 
+fn random_path(edit rng: Rng, paths: [Text]) -> Text {
+  if rng.below(30) == 0 { "" } else { shown(pick(edit rng, paths)) }
+}
+
 // Mostly names items that exist at the tick, so that many requests are accepted.
 fn random_request(edit rng: Rng, model: Model, names: [Text], n: Int) -> Request {
   paths = model.paths_on(n).values() + ["/a/b"]
-  path = pick(edit rng, paths)
+  path = random_path(edit rng, paths)
   name = pick(edit rng, names)
   action: Action = match rng.below(22) {
-    0..=7 => return Request { tick: n, path: "{path}/{name}", action: :create }
+    0..=7 => return Request { tick: n, path: "{pick(edit rng, paths)}/{name}", action: :create }
     8..=11 => :rename(name)
-    12..=17 => :move(pick(edit rng, paths))
+    12..=17 => :move(random_path(edit rng, paths))
     18..=19 => :remove
     20 => :rename(pick(edit rng, ["", "/", "{name}/", "{name}/{name}"]))
     else => :create
@@ -46,8 +50,8 @@ fn random_request(edit rng: Rng, model: Model, names: [Text], n: Int) -> Request
 fn respelled(path: Str, n: Int) -> Text {
   match n % 4 {
     0 => path
-    1 => "{path}/"
-    2 => path.trim_prefix("/")
+    1 if path != "" => "{path}/"
+    2 if path != "/" => path.trim_prefix("/")
     else => path.replace("/", "//")
   }
 }
@@ -224,15 +228,16 @@ fn expect_agreement(history: History, model: Model) {
     for n, world in worlds {
       item = owner(world, path)
       now = (n + path.size) % worlds.size
-      expect history.resolve(respelled(path, now), tick(n)) == item
-      expect history.follow(path, tick(n), tick(now))?.whereabouts
+      cited = shown(path)
+      expect history.resolve(respelled(cited, now), tick(n)) == item
+      expect history.follow(cited, tick(n), tick(now))?.whereabouts
         == item.map(found => expected_whereabouts(worlds, found, now))
       for until in [some(n + 1), min(n + 4, worlds.size), none] {
-        expect history.follow_during(respelled(path, now), ticks(n, until), tick(now))
+        expect history.follow_during(respelled(cited, now), ticks(n, until), tick(now))
           == expected_holders(worlds, path, n, until, now)
       }
 
-      at_instant = history.follow_during(path, Period.instant(tick(n)), tick(now))
+      at_instant = history.follow_during(cited, Period.instant(tick(n)), tick(now))
       expect at_instant == expected_holders(worlds, path, n, n + 1, now)
         .map(holder => { Holder { ..holder, periods: [Period.instant(tick(n))] } })
     }
@@ -275,7 +280,7 @@ fn request_for(fact: Fact) -> Request {
       action: :create,
     }
     :renamed(name) => :rename(name)
-    :moved(_) => :move(parent)
+    :moved(_) => :move(shown(parent))
     :removed => :remove
     :retired => panic("the model has no marks")
   }

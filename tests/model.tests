@@ -3,10 +3,11 @@
 
 import pathtime { Action, Effect, Id, OnReuse, Place, Reason }
 
-// Its paths have no spare slashes, so the root's is empty.
+// Its paths have no spare slashes. The root's is "/", and a blank one names nothing.
 pub data Request { tick: Int, path: Text, action: Action }
 
-// Its paths are the ones that its request was given for the item and for the parent.
+// Its paths are the ones that its request was given for the item and for the parent. Here, and
+// wherever the model keeps an item's path, the root's is empty.
 pub data Fact { tick: Int, item: Id, effect: Effect, item_path: Text?, parent_path: Text? }
 
 // The first thing in date order that's impossible, and all that's wrong with it. The package may
@@ -193,8 +194,18 @@ fn settle(paths: Map<Id, Text>, listed: Fact, on_reuse: OnReuse) -> Fact {
 const nobody = Id(-1)
 
 fn fact_for(request: Request, paths: Map<Id, Text>, new_id: Id) -> Fact fails Objection {
-  (parent, last_name) = request.path.cut_last('/')
-  var item = owner(paths, request.path) else nobody
+  if request.path == "" {
+    reason: Reason = if request.action is :create { :bad_name } else { :no_such_item }
+    fail Objection { culprit: :request(request), reasons: [reason] }
+  }
+
+  if request.action == :move("") {
+    fail Objection { culprit: :request(request), reasons: [:no_such_parent] }
+  }
+
+  path = request.path.trim_suffix("/")
+  (parent, last_name) = path.cut_last('/')
+  var item = owner(paths, path) else nobody
   effect: Effect = match request.action {
     :create => {
       name = last_name else fail Objection { culprit: :request(request), reasons: [:is_root] }
@@ -202,14 +213,14 @@ fn fact_for(request: Request, paths: Map<Id, Text>, new_id: Id) -> Fact fails Ob
       :created(Place { parent: owner(paths, parent) else nobody, name })
     }
     :rename(name) => :renamed(name)
-    :move(new_parent) => :moved(owner(paths, new_parent) else nobody)
+    :move(new_parent) => :moved(owner(paths, new_parent.trim_suffix("/")) else nobody)
     :remove => :removed
   }
 
   (item_path, parent_path): (Text?, Text?) = match request.action {
     :create => (none, parent)
-    :move(new_parent) => (request.path, new_parent)
-    else => (request.path, none)
+    :move(new_parent) => (path, new_parent.trim_suffix("/"))
+    else => (path, none)
   }
 
   Fact { tick: request.tick, item, effect, item_path, parent_path }

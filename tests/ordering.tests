@@ -82,7 +82,7 @@ test "any order that's accepted gives the same paths as date order" (seed: u32) 
 // The paths of a change that have to name existing items.
 fn paths_given(change: Change) -> List<Text> {
   match change.action {
-    :create => [change.path.cut_last('/').0]
+    :create => ["{change.path.cut_last('/').0}/"]
     :move(parent) => [change.path, parent]
     :rename(_) | :remove => [change.path]
   }
