@@ -35,6 +35,7 @@
     path from that moment.
 15. The time of a search doesn't grow with the contents of folders that were never under the
     ancestor in the period.
+16. A blank path never names an item, and no change that's given one is accepted.
 
 ## Other rules
 - Changes may arrive out of date order.
@@ -49,6 +50,9 @@
 - Depth has no limit.
 - Empty names in a path are ignored, since listings often end a folder with a slash. An event keeps
   its change's paths without the spare slashes. "." and ".." are ordinary names.
+- Moving a blank path is refused with `no_such_item`, whatever is wrong with the new parent.
+- In an event that's read back, a blank path is the root's, and is kept as it is. So such an event
+  reads if it means the root, and is refused with `path_reused` if it means another item.
 - The root, "/", has always existed, and can't be renamed, moved or removed.
 - An item isn't under itself.
 - A rename to the same name, or a move to the same parent, is accepted and stored.

@@ -57,6 +57,9 @@ demo/main.stet is a longer example.
   compared exactly. If a name may be like "A/V", pass every name through `percent_encode()`.
 - Empty names in a path are ignored. **So removing "/Sales/" removes Sales** and all that's in it,
   as does removing "/Sales/{name}" when `name` is empty.
+- A blank path, with no characters at all, names nothing, in any question or change. Creating it is
+  refused with `bad_name`, changing it with `no_such_item`, and a move into it with
+  `no_such_parent`. The root is "/".
 
 ## Correcting
 
@@ -232,6 +235,7 @@ had backdated changes, corrections or refusals, or was read back.
 - At the moment of a single accepted change, a created item has its path. A renamed or moved one has
   its new path, and all that's under it follows. A removed one, and all that's under it, has none.
   Every other item keeps its path.
+- No change that's given a blank path is accepted, alone, in a batch or in a correction.
 - An accepted change alters no item's path at any moment before its date.
 - A refusal leaves the same events, the same paths at every moment, and the same next id.
 - A reused name never joins two items' histories: each creation gets an id that no item has had, and
@@ -257,6 +261,7 @@ had backdated changes, corrections or refusals, or was read back.
 **Asking**
 - At any moment, a path names at most one item, and `resolve` returns that item. `path_at` returns
   the item's path if it has one, and that path resolves back to the same item.
+- A blank path names no item, and following it finds nothing.
 - An item has a path from its creation until it, or something above it, is removed, and at no other
   time. `lifetime` returns exactly that period.
 - The periods from `paths` cover that lifetime in order, with no gap and no overlap. Each path is

@@ -197,6 +197,7 @@ fn replay(
     result.items.size == steps.size and every entry in entries {
       if entry is :new(new) {
         has_right_id(steps[new.step], result.items[new.step], old created_count)
+          and not has_blank_path(new.change)
       }
     }
   }
@@ -225,6 +226,7 @@ fn replay(
     invariant items.size == steps.size and every j in 0..done {
       if entries[j] is :new(new) {
         has_right_id(steps[new.step], items[new.step], old created_count)
+          and not has_blank_path(new.change)
       }
     }
 
@@ -314,6 +316,7 @@ fn append_new(edit journal: Journal, edit created_count: Size, new: NewChange) -
       and event.item == result
       and has_paths(event)
       and is_creation(event) == (new.change.action is :create)
+      and not has_blank_path(new.change)
   } else {
     events_of(journal.log) == past
   }

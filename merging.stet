@@ -54,6 +54,10 @@ fn merge(
     }
   }
 
+  claim if succeeds {
+    every change in changes { not has_blank_path(change) }
+  }
+
   claim events_of(old journal.log).is_prefix_of(events_of(journal.log))
   claim if succeeds {
     journal.log.size == old journal.log.size + changes.size + later.size
@@ -80,6 +84,7 @@ fn merge(
       }
     }
 
+    invariant every n in 0..done { not has_blank_path(changes[order[n]]) }
     invariant recorded(before, retired, sorted[..done]) == events_of(journal.log) + later[redone..]
     invariant events_of(old journal.log).is_prefix_of(events_of(journal.log))
     invariant every j in redone..later.size { is_new(events_of(journal.log), later[j]) }
@@ -251,7 +256,8 @@ fn event_for(journal: Journal, new_id: Id, change: Change) -> Event fails Reason
   }
 
   at = change.at
-  var names = path_text.parse(change.path)
+  var names = path_text.parse_given(change.path)
+    else fail if change.action is :create { Reason.bad_name } else { :no_such_item }
   var parent_path: Text? = none
   effect: Effect = match change.action {
     :create => {
@@ -262,7 +268,7 @@ fn event_for(journal: Journal, new_id: Id, change: Change) -> Event fails Reason
     }
     :rename(name) => :renamed(name)
     :move(parent) => {
-      parent_names = path_text.parse(parent)
+      parent_names = path_text.parse_given(parent) else fail :no_such_parent
       new_parent = look_up(journal, parent_names, at) else fail :no_such_parent
       parent_path = path_text.format(parent_names)
       :moved(new_parent)

@@ -12,7 +12,13 @@ pub spec fn are_names(texts: [Text]) -> Bool {
   every text in texts { text.size > 0 and not text.bytes.has('/') }
 }
 
-// Returns a path's names, from the root down. Spare slashes don't matter.
+// Reads a path that a caller gave in a question or a change. A blank one names nothing.
+pub fn parse_given(path: Str) -> List<Text>? {
+  if path.is_empty() { none } else { parse(path) }
+}
+
+// Returns a path's names, from the root down. Spare slashes don't matter. A blank path reads as the
+// root's, as it has to in a saved event.
 pub fn parse(path: Str) -> List<Text> {
   claim result.map(name => name.bytes) == not_empty(path.bytes.parts('/'))
 

@@ -1,5 +1,6 @@
 expect parse(each("/a/b", "a/b", "/a/b/", "//a//b")) == ["a", "b"]
 expect parse(each("", "/")).is_empty()
+expect parse_given("") is none and parse_given(each("/", "//")) is some([])
 expect parse("/ a/../B") == [" a", "..", "B"]
 expect format([]) == "/" and format(["a", "b"]) == "/a/b"
 

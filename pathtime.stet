@@ -400,13 +400,14 @@ pub fn History.events(self) -> List<Event> {
 // Returns the item that a path named at that moment.
 pub fn History.resolve(self, path: Str, at: Moment) -> Id? {
   claim every item: Id {
-    @journal.tree.has_path(item, path_text.parse(path), at) == (result == item)
+    (path_text.parse_given(path) is some(names) and @journal.tree.has_path(item, names, at))
+      == (result == item)
   }
 
   // A blank path never names an item. The claims on following a path rest on this call.
   claim if path.is_empty() { result is none }
 
-  @journal.tree.resolve(path_text.parse(path), at)
+  @journal.tree.resolve(try path_text.parse_given(path), at)
 }
 
 // Returns the path that an item had at that moment, or none if it didn't exist then.
@@ -497,7 +498,7 @@ pub fn History.follow_during(self, path: Str, period: Period, now: Moment) -> Li
     }
   }
 
-  names = path_text.parse(path)
+  names = path_text.parse_given(path) else return []
   found = holders.of(@journal.tree, names, period)
   prove every item, periods in found { @lives(item, periods[0].from) } by {
     prove holders.holds(found, item, periods[0].from)

@@ -12,9 +12,10 @@ spec fn event_meant(past: [Event], change: Change, new_id: Id) -> Event? {
       and is_creation(event) == (change.action is :create)
       and (event.item == new_id or not is_creation(event))
       and has_paths(event)
+      and not has_blank_path(change)
   }
 
-  names = path_text.parse(change.path)
+  names = try path_text.parse_given(change.path)
   (effect, parent_path): (Effect, Text?) = match change.action {
     :create => {
       name = try names.last()
@@ -28,7 +29,7 @@ spec fn event_meant(past: [Event], change: Change, new_id: Id) -> Event? {
     }
     :rename(name) => (:renamed(name), none)
     :move(parent) => {
-      above = path_text.parse(parent)
+      above = try path_text.parse_given(parent)
       (:moved(try named(past, above)), path_text.format(above))
     }
     :remove => (:removed, none)
