@@ -2,7 +2,7 @@
 //
 // Each limit is many times what its job takes, and well under what it takes with needless work.
 
-import pathtime { Descendant, History, Id, Period }
+import pathtime { Change, Descendant, History, Id, Period, Reason, Refusal }
 
 // A busy machine can spoil one timing.
 const tries = 3
@@ -115,7 +115,38 @@ fn search_around_a_restless_folder() {
   })
 }
 
+fn refuse_a_repeated_log() {
+  var log: List<Change> = [
+    Change { at: day(0), path: "/In", action: :create },
+    Change { at: day(0), path: "/Out", action: :create },
+  ]
+
+  for n in 1..=2000 {
+    log.append([
+      Change { at: day(n), path: "/In/a{n}", action: :create },
+      Change { at: day(n), path: "/In/t{n}", action: :create },
+      Change { at: day(n) + 1h, path: "/In/a{n}", action: :rename("b{n}") },
+      Change { at: day(n) + 2h, path: "/In/b{n}", action: :move("/Out") },
+      Change { at: day(n) + 2h, path: "/In/t{n}", action: :remove },
+    ])
+  }
+
+  var history = History.new()
+  for change in log { _ = history.record(change) }
+  check("refuse every line of a log that's repeated", 1s, log.size, n => {
+    reason: Reason = if log[n].action is :create { :name_taken } else { :no_such_item }
+    _ = history.record(log[n]) catch refusal {
+      return refusal == Refusal { subject: :change(log[n]), reason }
+    }
+
+    false
+  })
+
+  if history.events().size != 10_002 { fail WrongAnswer { job: "keep the events" } }
+}
+
 fn main() {
+  refuse_a_repeated_log()
   search_around_a_restless_folder()
   search_where_a_project_started()
   search_a_daily_paper()

@@ -1,4 +1,4 @@
-import pathtime { Action, Change, History, Period, Reason, Refusal, Span }
+import pathtime { Action, Change, History, Id, Period, Reason, Refusal, Span }
 import ./helpers { day, days, history_of, item_at }
 
 test "later changes stay with their items when a rename is backdated" {
@@ -47,6 +47,22 @@ test "a contradiction names the later event" {
   expect message
     == "the event recorded for item 1 at 1970-01-03T00:00:00.000Z can't stand: "
       + "another item has that path at that time"
+}
+
+test "a change is judged by the outcome of its own moment, and then by the later events" {
+  var history = History.new()
+  _ = history.create(day(2), "/a")
+  (recorded, again) = (history.events()[0], Change { at: day(2), path: "/a", action: :create })
+  expect history.create(day(1), "/a") fails Refusal {
+    subject: :event(recorded),
+    reason: :name_taken,
+  }
+
+  expect history.record(again) fails Refusal { subject: :change(again), reason: :name_taken }
+
+  history.remove(day(2), "/a")
+  _ = history.create(day(3), "/b")
+  expect history.record(again) == Id(3)
 }
 
 test "a batch can add an earlier item with the same name, in any order" {
