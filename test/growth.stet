@@ -4,7 +4,7 @@
 // Each job is timed once on a large history, and as many times on a small one as makes the same
 // number of events. So the two times are alike unless the work grows faster than the history.
 
-import pathtime { Action, Change, History, Id, Period, Step }
+import pathtime { Action, Change, History, Id, Period, Reason, Refusal, Step }
 import random { Rng }
 
 const small_size = 250
@@ -204,6 +204,57 @@ fn check_searches_ignore_other_folders() {
   }
 }
 
+// The calls that take a change.
+type Call = record | record_all | correct
+
+fn refusal_of(edit history: History, change: Change, call: Call) -> Refusal? {
+  {
+    match call {
+      :record => _ = history.record(change)
+      :record_all => _ = history.record_all([change])
+      :correct => _ = history.correct([:add(change)], :keep_items)
+    }
+  } catch refusal {
+    return refusal
+  }
+
+  none
+}
+
+fn random_path(edit rng: Rng, history: History, at: Moment) -> Text {
+  if rng.below(10) == 0 { return "" }
+  history.path_at(Id(rng.below(folder_count + 1)), at) else "/missing/folder"
+}
+
+// Whatever is refused as the latest change is refused alike, and as quickly, with many after it.
+fn check_refusals_ignore_later_changes() {
+  var reasons = Set<Reason>()
+  for seed in 0..200 {
+    var rng = random.new(u32(seed)), large = reorganized(edit rng)
+    at = day(rng.below(last_day))
+    var small = History.from_events(large.events().filter(event => event.at <= at))
+    for n in 0..small_size { _ = large.create(day(last_day + n), "/file{n}") }
+    action: Action = match rng.below(4) {
+      0 => :create
+      1 => :rename("{rng.below(folder_count)}")
+      2 => :move(random_path(edit rng, small, at))
+      else => :remove
+    }
+
+    change = Change { at, path: random_path(edit rng, small, at), action }
+    refusal = refusal_of(edit small, change, :record) else continue
+    reasons.add(refusal.reason)
+    for call in Call.all {
+      check_no_growth("refuse {change} by {call}", edit small, edit large, history => {
+        refusal_of(edit history, change, call) == refusal
+      })
+    }
+  }
+
+  // The other three reasons aren't given to a change at its own moment.
+  if reasons.size != Reason.all.size - 3 { fail WrongAnswer { job: "draw every kind of refusal" } }
+}
+
 fn check_corrections() {
   (small, large) = (sample([:rename_file], small_size), sample([:rename_file], small_size * scale))
   check_growth("replace every creation at once", small, large, replace_all_at_once)
@@ -220,6 +271,7 @@ fn check_following_over_all_time() {
 
 fn main() {
   check_searches_ignore_other_folders()
+  check_refusals_ignore_later_changes()
   check_corrections()
   check_following_over_all_time()
   for choice in 0..1 << Activity.all.size {
