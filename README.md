@@ -203,6 +203,11 @@ backdated change also replays all the later ones, so give many that are out of o
 `record_all`, which replays them once. A correction costs about as much as one batch that's
 backdated to the earliest change that it touches, however many steps it has or changes it settles.
 
+A change that's impossible at its own moment is refused about as fast as the latest one is recorded,
+however many are dated after it, so it's cheap to skip the lines of a log that repeat. The same goes
+for a batch, or a correction that only adds, whose earliest change is like that. Other refusals may
+cost a replay.
+
 `under` searches the ancestor and the folders that were under it in the period, and looks into no
 other. It looks at every name that was ever used in those, however short the period. It also climbs
 the path of each item that comes in or leaves.

@@ -82,6 +82,22 @@ pub fn apply(edit tree: Tree, event: Event, past: ProofOnly<List<Event>>) -> Ste
   step
 }
 
+// Fails as `apply` would after `past`, but changes nothing, so the tree may have later events.
+pub fn check(tree: Tree, event: Event, past: ProofOnly<List<Event>>) fails Reason {
+  proved require meaning.matches(tree, event.at, past)
+
+  claim succeeds == meaning.allows(past, event)
+
+  prove every item: Id, ancestor: Id {
+    tree.reaches(item, ancestor, event.at) == meaning.reaches(past, item, ancestor)
+  } by {
+    meaning.same_reach(tree, event.at, past, item, ancestor)
+  }
+
+  if event.item == root { fail :is_root }
+  if place_after(tree, event) is some(place) { check_place(tree, event.item, place, event.at) }
+}
+
 // Takes back the last step that was applied.
 pub fn undo(edit tree: Tree, step: Step) {
   proved require tree.can_put(step.event.item, step.event.at, step.before)

@@ -17,6 +17,26 @@ fn date_order(changes: [Change]) -> List<Int> {
   List.filled_by(changes.size, i => i).sorted_by(i => changes[i].at)
 }
 
+// Refuses a backdated change that's impossible at its own moment. The tree shows every moment, so
+// this takes no undoing of the later events.
+fn check_backdated(journal: Journal, created_count: Size, change: Change) fails Refusal {
+  spec past = through(events_of(journal.log), change.at)
+
+  claim if fails {
+    not (event_meant(past, change, Id(created_count + 1)) is some(event) and allows(past, event))
+  }
+
+  if not (journal.log.last() is some(last) and change.at < last.event.at) { return }
+
+  proof meaning.seen_at(journal.tree, events_of(journal.log), change.at)
+  {
+    event = event_for(journal, Id(created_count + 1), change)
+    events.check(journal.tree, event, proof_only(past))
+  } catch reason {
+    fail Refusal { subject: :change(change), reason }
+  }
+}
+
 // Applies new changes and the events that were undone for them, in date order. An old event comes
 // before a new change with the same moment.
 fn merge(
@@ -244,11 +264,9 @@ fn other_holder(journal: Journal, given: Text?, item: Id, at: Moment) -> Id? {
   if holder == item { none } else { holder }
 }
 
-// Looks up the items that a change's paths name.
+// Looks up the items that a change's paths name at its moment.
 fn event_for(journal: Journal, new_id: Id, change: Change) -> Event fails Reason {
-  spec past = events_of(journal.log)
-
-  proved require every event in past { event.at <= change.at }
+  spec past = through(events_of(journal.log), change.at)
 
   claim succeeds == (event_meant(past, change, new_id) is not none)
   claim if succeeds {
@@ -317,19 +335,21 @@ fn path_of(journal: Journal, item: Id, at: Moment) -> Text? {
   path_text.format(names)
 }
 
-// Resolves a path as it stands after all the journal's events.
+// Resolves a path as it stands after the journal's events up to that moment.
 fn look_up(journal: Journal, names: [Text], at: Moment) -> Id? {
-  proved require every event in events_of(journal.log) { event.at <= at }
+  spec past = through(events_of(journal.log), at)
 
-  claim result == named(events_of(journal.log), names)
+  claim result == named(past, names)
   claim if result is not none { path_text.are_names(names) }
 
-  proof same_names(journal.tree, at, events_of(journal.log), names)
+  proof {
+    meaning.seen_at(journal.tree, events_of(journal.log), at)
+    same_names(journal.tree, at, past, names)
+  }
+
   found = journal.tree.resolve(names, at)
   prove if found is some(item) { journal.tree.has_path(item, names, at) }
-  prove if named(events_of(journal.log), names) is some(item) {
-    journal.tree.has_path(item, names, at)
-  }
+  prove if named(past, names) is some(item) { journal.tree.has_path(item, names, at) }
 
   found
 }

@@ -297,8 +297,11 @@ pub fn History.record_all(edit self, changes: [Change]) -> List<Id> fails Refusa
   claim if fails { @is_same_as(old self) }
 
   proof unused_ids(self)
-  start = changes.min_by(change => change.at)?.at else return []
-  kept = (@journal.log.find_last_where(step => step.event.at <= start) else -1) + 1
+  first = changes.min_by(change => change.at) else return []
+  prove first == sorted[0]
+  proof first_decides(before, retired, sorted, Id(@created_count + 1))
+  check_backdated(@journal, @created_count, first)
+  kept = (@journal.log.find_last_where(step => step.event.at <= first.at) else -1) + 1
   later = @journal.rewind_to(kept)
   spec earlier = events_of(@journal.log)
   prove events_of(old @journal.log) == earlier + later
@@ -355,6 +358,12 @@ pub fn History.correct(edit self, steps: [Step], on_reuse: OnReuse = :refuse) ->
 
   // A refusal leaves the history as it was.
   claim if fails { @is_same_as(old self) }
+
+  // If it only adds, its first change is judged by the history as it stands, like a batch's.
+  if steps.all(step => step is :add(_))
+      and steps.filter_map(step => step.new_change()).min_by(change => change.at) is some(first) {
+    check_backdated(@journal, @created_count, first)
+  }
 
   positions = find_named(@journal, steps)
   kept = count_untouched(@journal, steps, positions)

@@ -104,6 +104,29 @@ proof fn stays_wrong(events: [Event], retired: Int, changes: [Change], n: Int, p
   }
 }
 
+// A batch can't be recorded unless its first change is possible at its own moment.
+proof fn first_decides(events: [Event], retired: Int, changes: [Change], new_id: Id) {
+  require is_possible(events),
+    changes.size > 0,
+    every change in changes { changes[0].at <= change.at }
+  require Int(new_id) == events.count(is_creation) + retired + 1
+
+  spec past = through(events, changes[0].at)
+
+  claim if can_record(events, retired, changes) {
+    event_meant(past, changes[0], new_id) is some(event) and allows(past, event)
+  }
+
+  meaning.split_at(events, changes[0].at)
+  prove events == past + events[past.size..]
+  goes_between(events, retired, changes, 0, past, events[past.size..], new_id)
+  if event_meant(past, changes[0], new_id) is some(event) {
+    if not allows(past, event) { stays_wrong(events, retired, changes, 1, past + [event]) }
+  } else {
+    stays_wrong(events, retired, changes, 1, [])
+  }
+}
+
 proof fn unused_ids(history: History) {
   claim every item: Id {
     if Int(item) > history.created_count { history.has_never_had(item) }
