@@ -53,3 +53,10 @@ expect_release <<END
 had it from 2022-01-01
 now at /Revenue/EMEA
 END
+
+# The same report, with its last date made the same as its first.
+example 3 | sed 's/\(on("2022-01-01").*\)on("[0-9-]*")/\1on("2022-01-01")/' > src/main.stet
+expect_release <<END
+had it from 2022-01-01
+now at /Revenue/EMEA
+END
