@@ -29,8 +29,10 @@ false 2
 true
 END
 
-# Prints the example in README.md that has this number.
+# Prints the example in README.md that has this number. People copy these with other data, so a
+# release has to prove that each can only stop where it says `panic`.
 example() {
+  printf 'must only panic explicitly\n\n'
   awk -v wanted="$1" '/^```stet/ { inside = ++seen == wanted; next } /^```/ { inside = 0 } inside' \
     "$package/README.md"
 }
