@@ -140,6 +140,10 @@ A `Period` includes its `from` and not its `until`, which is none if it has no e
 `Period.between(from, until)`, which is none unless `from` comes first, or with `Period { from }`,
 `Period.instant(at)` or `Period.always()`.
 
+**Writing `Period { from, until }` directly stops the program unless `from` is before `until`,** so
+also when the two are equal. So does setting a field to make them so. Use `Period.between` for any
+dates that come from outside.
+
 Use `follow_during` for a citation that has no exact date, such as one that gives only a year.
 
 ```stet
@@ -154,9 +158,14 @@ fn main() {
   _ = history.create(on("2019-01-01"), "/Sales/EMEA")
   history.rename(on("2022-03-01"), "/Sales", "Revenue")
 
-  // A report from some time in 2022 cites /Sales/EMEA.
-  year = Period { from: on("2022-01-01"), until: on("2023-01-01") }
-  holders = history.follow_during("/Sales/EMEA", year, Clock.now())
+  // A report on 2022 cites /Sales/EMEA. Its period ends a day after its last date, to include that.
+  (first, last) = (on("2022-01-01"), on("2022-12-31"))
+  covered = Period.between(first, last + 24h) else {
+    Console.print("the report's dates are out of order")
+    return
+  }
+
+  holders = history.follow_during("/Sales/EMEA", covered, Clock.now())
   if holders.is_empty() { Console.print("not found") }
   if holders.size > 1 { Console.print("the path was reused, so it could be any of these") }
 

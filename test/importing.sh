@@ -62,3 +62,8 @@ expect_release <<END
 had it from 2022-01-01
 now at /Revenue/EMEA
 END
+
+example 3 | sed 's/2022-12-31/2021-12-31/' > src/main.stet
+expect_release <<END
+the report's dates are out of order
+END
