@@ -204,6 +204,22 @@ too. One that has none, because you built it or an earlier release saved it, cou
 the paths that its items have just before it. A release from before events had paths can't read the
 bytes that this one writes. It reads the JSON, but drops the paths.
 
+## Upgrading
+
+If your program saves a history, and was built on a release from before corrections, its build stops
+with `old-bytes` when you upgrade. It asks whether old `History` data is read as it was. **It is, so
+it's safe to say so.** What any earlier release saved, as JSON or as bytes, reads with the same ids
+and answers. Run the command ending in `:same` that the error offers, and commit saved/. For a
+program in src/main.stet, that's:
+
+```sh
+stet accept src/main.stet from_deps/local_pathtime/pathtime.History:same
+```
+
+Don't run the one that ends in `:lost`, which gives your old data up. If you may have to go back,
+keep a copy of that data, since an earlier release can't read all that this one writes (see Saving).
+Upgrading from a release that has corrections needs no such step.
+
 ## Cost
 
 Recording the latest change takes a few lookups for each level of the path, however many descendants
