@@ -1,10 +1,10 @@
 # Notes
 
 ## Open questions
-- What should following a path over a period give if the path was reused in it? The ticket speaks of
-  "the item that had that path", but several may have had it in turn. Picking one could send a
-  reader to the wrong item, and merging them would break rule 2. So `follow_during` returns a list
-  of them all, each with its own stretches and whereabouts, and the caller chooses.
+- Should a blank path in a saved event name nothing too? The ticket speaks of questions, changes,
+  batches and corrections, and keeps every other refusal. So in an event that's read back, it's
+  still the root's. Such an event reads if it means the root, and keeps its blank path. If it means
+  another item, it's refused with `path_reused`.
 
 ## Rules that must always hold
 1. At any moment, a path names at most one item.
@@ -36,6 +36,10 @@
 15. The time of a search doesn't grow with the contents of folders that were never under the
     ancestor in the period.
 16. A blank path never names an item, and no change that's given one is accepted.
+17. A path that was reused in a period gives every item that had it, each apart, in the order that
+    they first had it.
+18. A saved history or list of events that reads goes on reading in later releases, with the same
+    ids and answers.
 
 ## Other rules
 - Changes may arrive out of date order.
@@ -44,15 +48,13 @@
 - An ancestor is an item, and not a path. A search follows it through its own renames and moves, and
   never strays into another item that later took its name.
 - The caller says when "now" is, since changes may be dated in the future.
-- The items that had a path in a period are listed in the order that they first had it in that
-  period, and not by id. Only one item's stretches are joined when they touch.
+- The order of the items that had a path goes by the period that was asked about, and not by any
+  earlier use. Only one item's stretches are joined when they touch.
 - A path that's held only between two changes of one moment was never in use.
 - Depth has no limit.
 - Empty names in a path are ignored, since listings often end a folder with a slash. An event keeps
   its change's paths without the spare slashes. "." and ".." are ordinary names.
 - Moving a blank path is refused with `no_such_item`, whatever is wrong with the new parent.
-- In an event that's read back, a blank path is the root's, and is kept as it is. So such an event
-  reads if it means the root, and is refused with `path_reused` if it means another item.
 - The root, "/", has always existed, and can't be renamed, moved or removed.
 - An item isn't under itself.
 - A rename to the same name, or a move to the same parent, is accepted and stored.

@@ -325,9 +325,10 @@ had backdated changes, corrections or refusals, or was read back.
   - which reason, subject and message a refusal gives;
   - writing events as JSON or bytes, and reading them;
   - that a history is `==` to its old self after a refusal, or after being read back;
-  - that a program that imports the package can be released;
+  - that a program that imports the package can be released, and upgraded from before corrections;
   - that lookups, searches and corrections don't slow down faster than the history and the answer
-    grow. The other costs are only measured.
+    grow, that a search doesn't slow down as other folders fill, and that refusing a change at its
+    own moment doesn't slow down with later ones. The other costs are only measured.
 
 The main tests compare random histories with a plain model that keeps each whole path as text. They
 use backdated changes, batches and corrections, dates from a microsecond to centuries apart, names

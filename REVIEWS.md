@@ -1,5 +1,9 @@
 # Reviews
 
+Nothing below is open. The bug and items 6 and 8 to 10 have been fixed, except that a batch still
+names only its first bad change. The owner has settled that, and items 1 to 5 and 7, as README.md
+gives them.
+
 ## 2027-01-07, at 9778126
 
 **No bug found.** Everything was tried from programs that import the package.
