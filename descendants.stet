@@ -39,14 +39,12 @@ pub fn of(tree: Tree, ancestor: Id, period: Period) -> List<Descendant> {
   agenda.watch(tree, ancestor, period)
   spec var now = period.from
   spec search = Search { tree, ancestor, period }
-  proof starts(search, stays, agenda)
   loop {
     invariant period.has(now) and is_watched(search, stays, agenda, now)
 
     // The record is right before `now`. Whatever is wrong at `now` has a crossing still to come, or
     // is under something that has.
     invariant is_settled(search, stays, now) and is_explained(search, stays, agenda, now)
-    invariant rosters.are_right(tree, period, now)
 
     spec waiting = agenda
     crossing = agenda.pop() else {

@@ -28,7 +28,6 @@ fn check_backdated(journal: Journal, created_count: Size, change: Change) fails 
 
   if not (journal.log.last() is some(last) and change.at < last.event.at) { return }
 
-  proof meaning.seen_at(journal.tree, events_of(journal.log), change.at)
   {
     event = event_for(journal, Id(created_count + 1), change)
     events.check(journal.tree, event, proof_only(past))
@@ -104,7 +103,6 @@ fn merge(
       }
     }
 
-    invariant every n in 0..done { not has_blank_path(changes[order[n]]) }
     invariant recorded(before, retired, sorted[..done]) == events_of(journal.log) + later[redone..]
     invariant events_of(old journal.log).is_prefix_of(events_of(journal.log))
     invariant every j in redone..later.size { is_new(events_of(journal.log), later[j]) }
@@ -342,11 +340,7 @@ fn look_up(journal: Journal, names: [Text], at: Moment) -> Id? {
   claim result == named(past, names)
   claim if result is not none { path_text.are_names(names) }
 
-  proof {
-    meaning.seen_at(journal.tree, events_of(journal.log), at)
-    same_names(journal.tree, at, past, names)
-  }
-
+  proof same_names(journal.tree, at, past, names)
   found = journal.tree.resolve(names, at)
   prove if found is some(item) { journal.tree.has_path(item, names, at) }
   prove if named(past, names) is some(item) { journal.tree.has_path(item, names, at) }

@@ -118,8 +118,6 @@ proof fn first_decides(events: [Event], retired: Int, changes: [Change], new_id:
   }
 
   meaning.split_at(events, changes[0].at)
-  prove events == past + events[past.size..]
-  goes_between(events, retired, changes, 0, past, events[past.size..], new_id)
   if event_meant(past, changes[0], new_id) is some(event) {
     if not allows(past, event) { stays_wrong(events, retired, changes, 1, past + [event]) }
   } else {

@@ -89,27 +89,6 @@ spec fn is_watched(search: Search, stays: Stays, agenda: Agenda, now: Moment) ->
     }
 }
 
-proof fn starts(search: Search, stays: Stays, agenda: Agenda) {
-  spec from = search.period.from
-
-  require stays.is_empty(),
-    every item: Id {
-      if search.tree.parent(item, from) == search.ancestor {
-        agenda.has(Crossing { at: from, item })
-      }
-    }
-
-  claim is_settled(search, stays, from) and is_explained(search, stays, agenda, from)
-
-  prove every item: Id {
-    if is_wrong(search, stays, item, from) {
-      has_wrong_parent(search, stays, item, from) or agenda.has(Crossing { at: from, item })
-    }
-  } by {
-    tree.climb(search.tree, item, search.ancestor, from)
-  }
-}
-
 proof fn stays_watched(
   search: Search,
   stays: Stays,
@@ -128,23 +107,6 @@ proof fn stays_watched(
   }
 
   claim is_watched(search, stays, after, next)
-
-  until = search.period.until
-  crossings.still_covers(
-    search.tree,
-    before,
-    after,
-    Period { from: now, until },
-    Period { from: next, until },
-  )
-}
-
-proof fn noted_rightly(search: Search, stays: Stays, item: Id, now: Moment) {
-  require is_settled(search, stays, now), search.period.has(now)
-  claim is_noted(stays, item, now) == holds(stays, item, now)
-
-  unfold is_settled(search, stays, now)
-  prove are_settled(search, item, periods_of(stays, item), now)
 }
 
 // An item that's in step with its parent is only wrong if that is too.
@@ -157,11 +119,7 @@ proof fn in_step(search: Search, stays: Stays, crossing: Crossing) {
 
   claim if is_wrong(search, stays, item, at) { has_wrong_parent(search, stays, item, at) }
 
-  unfold is_settled(search, stays, at)
-  prove are_settled(search, item, periods_of(stays, item), at)
   tree.climb(search.tree, item, search.ancestor, at)
-  noted_rightly(search, stays, item, at)
-  if search.tree.parent(item, at) is some(parent) { noted_rightly(search, stays, parent, at) }
 }
 
 proof fn children_follow(search: Search, parent: Id, at: Moment) {
@@ -230,6 +188,8 @@ proof fn goes_wrong(
   carries_on(search, stays, now, at, item)
   tree.climb(search.tree, item, search.ancestor, now)
   tree.climb(search.tree, item, search.ancestor, at)
+
+  // If it has gone out, its old parent was watched. If it has come in, its new one was.
   rest = Period { from: now, until: search.period.until }
   if search.tree.parent(item, now) is some(parent) {
     unfold agenda.covers(search.tree, parent, rest)
@@ -237,7 +197,6 @@ proof fn goes_wrong(
 
   if search.tree.parent(item, at) is some(parent) {
     unfold agenda.covers(search.tree, parent, rest)
-    carries_on(search, stays, now, at, parent)
   }
 }
 
