@@ -409,7 +409,7 @@ pub fn History.events(self) -> List<Event> {
 // Returns the item that a path named at that moment.
 pub fn History.resolve(self, path: Str, at: Moment) -> Id? {
   claim every item: Id {
-    (path_text.parse_given(path) is some(names) and @journal.tree.has_path(item, names, at))
+    (not path.is_empty() and @journal.tree.has_path(item, path_text.parse(path), at))
       == (result == item)
   }
 
