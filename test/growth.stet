@@ -13,7 +13,8 @@ const scale = 16
 // Work that's quadratic takes `scale` times as long. The rest is room for caches and logarithms.
 const most_slowdown = 5
 
-// A busy machine can spoil one timing, but it can't make quadratic work fast.
+// A busy machine can spoil one timing, but it can't make quadratic work fast. Each try times
+// more work than the last, so that a pause counts for less.
 const tries = 5
 
 // A project on a shelf gets a new file each day. These may happen too, later each day, except that
@@ -140,8 +141,8 @@ fn time_of<E>(job: Str, repeats: Int, is_right: fn() -> Bool fails E) -> Duratio
 
 fn check_growth<E>(job: Str, small: Sample, large: Sample, is_right: fn(Sample) -> Bool fails E) {
   for attempt in 1..=tries {
-    on_small = time_of(job, scale, () => is_right(small))
-    on_large = time_of(job, 1, () => is_right(large))
+    on_small = time_of(job, scale * attempt, () => is_right(small))
+    on_large = time_of(job, attempt, () => is_right(large))
     if on_large <= on_small * most_slowdown { return }
     if attempt == tries { fail TooSlow { job, on_small, on_large } }
   }
@@ -156,8 +157,8 @@ fn check_no_growth<E>(
 ) {
   repeats = 200  // Once is too quick to time.
   for attempt in 1..=tries {
-    on_small = time_of(job, repeats, () => is_right(edit small))
-    on_large = time_of(job, repeats, () => is_right(edit large))
+    on_small = time_of(job, repeats * attempt, () => is_right(edit small))
+    on_large = time_of(job, repeats * attempt, () => is_right(edit large))
     if on_large <= on_small * most_slowdown { return }
     if attempt == tries { fail TooSlow { job, on_small, on_large } }
   }
