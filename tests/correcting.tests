@@ -1,13 +1,7 @@
 // Corrections that add, withdraw and replace changes.
 
-import pathtime { Event, History, Id, Period, Reason, Refusal, Span, Step, Subject, root }
-import ./helpers { Trip, after_trip, change, day, days, history_of }
-
-fn expect_refusal(edit history: History, steps: [Step], subject: Subject, reason: Reason) {
-  before = history
-  expect history.correct(steps) fails Refusal { subject, reason }
-  expect history == before
-}
+import pathtime { Event, History, Id, Period, Span, Step, root }
+import ./helpers { Trip, after_trip, change, day, days, expect_refusal, history_of }
 
 test "a creation that replaces a creation keeps its id and its contents" {
   var history = history_of(["/Sales"])
@@ -15,7 +9,7 @@ test "a creation that replaces a creation keeps its id and its contents" {
   _ = history.create(day(3), "/Sales/EMAE/Nordics")
   [_, typo, nordics] = history.events() else panic("there are three")
   too_late = Step.replace(typo, change(4, "/Sales/EMEA", :create))
-  expect_refusal(edit history, [too_late], :event(nordics), :no_such_parent)
+  expect_refusal(edit history, :correction([too_late]), :event(nordics), :no_such_parent)
 
   corrected = history.correct([:replace(typo, change(1, "/Sales/EMEA", :create))])
   expect corrected.items == [Id(2)] and corrected.settled.is_empty()
@@ -27,7 +21,7 @@ test "a creation that replaces a creation keeps its id and its contents" {
 test "a withdrawn creation's id is retired for good" {
   var history = history_of(["/a", "/b", "/b/x"])
   [_, b, x] = history.events() else panic("there are three")
-  expect_refusal(edit history, [:withdraw(b)], :event(x), :no_such_parent)
+  expect_refusal(edit history, :correction([:withdraw(b)]), :event(x), :no_such_parent)
   expect history.correct([:withdraw(b), :withdraw(x)]).items == [Id(2), Id(3)]
 
   history = after_trip(history, each(Trip.all))
@@ -36,7 +30,7 @@ test "a withdrawn creation's id is retired for good" {
   }
 
   expect history.under(root, Period.always()).map(one => one.item) == [Id(1)]
-  expect_refusal(edit history, [:withdraw(b)], :event(b), :no_such_change)
+  expect_refusal(edit history, :correction([:withdraw(b)]), :event(b), :no_such_change)
   expect history.create(day(1), "/b") == Id(4)
 }
 
@@ -54,7 +48,7 @@ test "a replacement with the same moment keeps its place in that moment" {
   history.rename(day(2), "/t", "b")
   [_, _, first, second, _] = history.events() else panic("there are five")
   later = Step.replace(first, change(3, "/a", :rename("t")))
-  expect_refusal(edit history, [later], :event(second), :name_taken)
+  expect_refusal(edit history, :correction([later]), :event(second), :name_taken)
 
   expect history.correct([:replace(first, change(2, "/a", :rename("u")))]).items == [Id(1)]
   expect history.paths(Id(1)).last() == Span { path: "/b", period: days(2) }
@@ -70,7 +64,7 @@ test "of events that are alike, a step names the last that's left" {
   events = before.events()
   expect events[1] == events[3]
   step = Step.withdraw(events[1])
-  expect_refusal(edit history, [step, step, step], :event(events[1]), :no_such_change)
+  expect_refusal(edit history, :correction([step, step, step]), :event(events[1]), :no_such_change)
   expect history.correct([]).items.is_empty() and history == before
 
   expect history.correct([step]).items == [Id(1)]
@@ -123,7 +117,7 @@ test "a step that names no change is refused before anything else" {
     :withdraw(Event { ..a, at: day(0) }),
   ]
 
-  expect_refusal(edit history, steps, :event(unknown), :no_such_change)
+  expect_refusal(edit history, :correction(steps), :event(unknown), :no_such_change)
 }
 
 test "a refusal of a step says what was wrong" {

@@ -1,6 +1,6 @@
 import bytes
 import json
-import pathtime { Action, Change, History, Id, Period }
+import pathtime { Action, Change, History, Id, Period, Reason, Refusal, Step, Subject }
 
 pub fn day(n: Int) -> Moment { Moment.epoch() + 24h * n }
 
@@ -20,6 +20,19 @@ pub fn days(from: Int, until: Int? = none) -> Period {
 // Returns the item that has this path on day 1.
 pub fn item_at(history: History, path: Str) -> Id {
   history.resolve(path, day(1)) else panic("nothing is at {path}")
+}
+
+pub type Attempt = batch(List<Change>) | correction(List<Step>)
+
+// Expects this very refusal, and that it changes nothing.
+pub fn expect_refusal(edit history: History, attempt: Attempt, subject: Subject, reason: Reason) {
+  before = history
+  match attempt {
+    :batch(changes) => expect history.record_all(changes) fails Refusal { subject, reason }
+    :correction(steps) => expect history.correct(steps) fails Refusal { subject, reason }
+  }
+
+  expect history == before
 }
 
 pub type Trip = stays_in_memory | by_json | by_bytes | by_events

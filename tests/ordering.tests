@@ -1,11 +1,9 @@
 // Records one random log in many orders. These tests don't use the model, and don't say which calls
 // should be refused. They only look for the harm that an accepted call must never do.
 
-import bytes
-import json
 import pathtime { Action, Change, History, Id, Span }
 import random { Rng }
-import ./helpers { day }
+import ./helpers { Trip, after_trip, day }
 
 const log_size = 12
 const orders_tried = 100
@@ -47,13 +45,9 @@ fn random_batches(edit rng: Rng, log: [Change]) -> List<List<Change>> {
   batches
 }
 
-fn maybe_read_back(edit rng: Rng, history: History) -> History {
-  match rng.below(6) {
-    0 => json.decode<History>(json.encode(history))
-    1 => bytes.try_decode<History>(bytes.encode(history)) else panic("it was just written")
-    2 => History.from_events(history.events())
-    else => history
-  }
+// Half of the time, the history isn't saved.
+fn random_trip(edit rng: Rng) -> Trip {
+  [Trip.by_json, :by_bytes, :by_events].get(rng.below(6)) else :stays_in_memory
 }
 
 // Each item's paths, whatever its id. No two items are created at the same moment.
@@ -72,7 +66,7 @@ test "any order that's accepted gives the same paths as date order" (seed: u32) 
     var history = History.new()
     for batch in random_batches(edit rng, log) {
       _ = history.record_all(batch) catch _ { break }
-      history = maybe_read_back(edit rng, history)
+      history = after_trip(history, random_trip(edit rng))
     }
 
     if history.events().size == log_size { expect all_paths(history) == all_paths(in_order) }
@@ -103,7 +97,7 @@ test "a path that was given for a change never comes to name another item" (seed
         }
       }
 
-      history = maybe_read_back(edit rng, history)
+      history = after_trip(history, random_trip(edit rng))
       for (path, at, item) in given {
         if history.resolve(path, at) is some(named) { expect named == item }
       }

@@ -3,14 +3,12 @@
 import bytes
 import json
 import pathtime { Action, Change, Event, History, Id, Refusal, Removal, Span }
-import ./helpers { Trip, after_trip, change, day, days, history_of }
+import ./helpers { Trip, after_trip, change, day, days, expect_refusal, history_of }
 
-// Expects a refusal that names the history's last event, and changes nothing.
+// Expects the batch to be refused for reusing a path of the history's last event.
 fn expect_reuse(edit history: History, changes: [Change]) {
-  before = history
-  last = before.events().last() else panic("there's a later change")
-  expect history.record_all(changes) fails Refusal { subject: :event(last), reason: :path_reused }
-  expect history == before
+  last = history.events().last() else panic("there's a later change")
+  expect_refusal(edit history, :batch(changes), :event(last), :path_reused)
 }
 
 test "a late log can't put a later creation in last year's folder" {
