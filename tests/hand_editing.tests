@@ -1,5 +1,4 @@
-// Goes on after a refusal for `path_reused` by editing the list of events, as callers had to before
-// there were corrections.
+// Lists of events that are edited by hand, and then read back with `from_events`.
 
 import pathtime { Change, Event, History, Id, Period, Place, Refusal, Removal }
 import ./helpers { day, history_of, item_at }
