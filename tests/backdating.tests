@@ -1,5 +1,5 @@
-import pathtime { Action, Change, History, Id, Period, Reason, Refusal, Span }
-import ./helpers { day, days, history_of, item_at }
+import pathtime { Action, Change, History, Id, Period, Reason, Refusal, Span, Step, Subject }
+import ./helpers { Attempt, change, day, days, expect_refusal, history_of, item_at }
 
 test "later changes stay with their items when a rename is backdated" {
   var history = history_of(["/a", "/b"])
@@ -101,4 +101,24 @@ test "a batch is put in order to the microsecond" {
     Span { path: "/a", period: Period.instant(day(1)) },
     Span { path: "/b", period: Period.instant(day(1) + 1us) },
   ]
+}
+
+test "a batch and a correction that adds it are refused alike, for what goes wrong first" {
+  var history = history_of(["/a"])
+  _ = history.create(day(3), "/b")
+  (removal_day, subject, reason): (Int, Subject, Reason) = each(
+    (4, :event(history.events()[1]), :name_taken),
+    (2, :change(change(2, "/missing", :remove)), :no_such_item),
+  )
+
+  changes: List<Change> = [
+    change(removal_day, "/missing", :remove),
+    change(0, "/c", :create),
+    change(2, "/a", :rename("b")),
+  ]
+
+  attempt: Attempt = each(:batch(changes), :correction(changes.map(one => Step.add(one))))
+  expect_refusal(edit history, attempt, subject, reason)
+  expect history.events().size == 2
+  expect history.create(day(5), "/next") == Id(3)
 }

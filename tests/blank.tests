@@ -1,6 +1,6 @@
 import json
-import pathtime { Action, Event, History, Id, OnReuse, Period, Reason, Refusal, root }
-import ./helpers { Trip, after_trip, change, day, history_of }
+import pathtime { Action, Event, History, Id, OnReuse, Period, Place, Reason, Refusal, Span, root }
+import ./helpers { Trip, after_trip, change, day, days, history_of }
 
 test "a move into a blank path is refused, alone, in a batch or in a correction" {
   var history = history_of(["/Sales", "/Sales/EMEA"])
@@ -64,6 +64,25 @@ test "a list of events that gives a blank path for another item is still refused
   listed = history_of(["/a", "/a/b"]).events()
   blank = Event { ..listed[1], parent_path: "" }
   expect History.from_events([listed[0], blank]) fails Refusal {
+    subject: :event(blank),
+    reason: :path_reused,
+  }
+}
+
+test "a saved move can give a blank path for the root, and not for its item" {
+  creations: List<Event> = [
+    Event { at: day(1), item: Id(1), effect: :created(Place { parent: root, name: "a" }) },
+    Event { at: day(1), item: Id(2), effect: :created(Place { parent: Id(1), name: "b" }) },
+  ]
+
+  move = Event { at: day(2), item: Id(2), effect: :moved(root), item_path: "/a/b", parent_path: "" }
+  history = History.from_events(creations + [move])
+  expect history.paths(Id(2)).last() == Span { path: "/b", period: days(2) }
+  expect history.events().last() == move
+  expect after_trip(history, each(Trip.all)) == history
+
+  blank = Event { ..move, item_path: "" }
+  expect History.from_events(creations + [blank]) fails Refusal {
     subject: :event(blank),
     reason: :path_reused,
   }

@@ -132,3 +132,15 @@ test "a refusal of a step says what was wrong" {
 
   panic("it was accepted")
 }
+
+test "a change can be added in a place that a later step frees" {
+  var history = history_of(["/a"])
+  _ = history.create(day(3), "/b")
+  again = change(2, "/a", :create)
+  expect_refusal(edit history, :correction([:add(again)]), :change(again), :name_taken)
+
+  corrected = history.correct([:add(again), :withdraw(history.events()[0])])
+  expect corrected.items == [Id(3), Id(1)] and corrected.settled.is_empty()
+  expect history.paths(Id(1)).is_empty()
+  expect history.paths(Id(3)) == [Span { path: "/a", period: days(2) }]
+}

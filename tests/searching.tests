@@ -59,4 +59,26 @@ test "a search tells apart changes that are a microsecond apart" {
   ]
 }
 
+test "a folder that comes back brings what it holds by then" {
+  var history = history_of(["/A", "/B", "/B/p", "/B/p/x"])
+  history.move(day(2), "/B/p", "/A")
+  history.move(day(3), "/A/p", "/B")
+  _ = history.create(day(4), "/B/p/y")
+  history.move(day(4), "/B/p/x", "/B")
+  history.move(day(5), "/B/p", "/A")
+  history.remove(day(6), "/A")
+  expect history.under(Id(1), Period.always()) == [
+    Descendant { item: Id(3), periods: [days(2, 3), days(5, 6)] },
+    Descendant { item: Id(4), periods: [days(2, 3)] },
+    Descendant { item: Id(5), periods: [days(5, 6)] },
+  ]
+
+  expect history.under(Id(1), days(3, 5)).is_empty()
+  expect history.under(Id(2), days(3, 5)) == [
+    Descendant { item: Id(3), periods: [days(3, 5)] },
+    Descendant { item: Id(4), periods: [days(3, 5)] },
+    Descendant { item: Id(5), periods: [days(4, 5)] },
+  ]
+}
+
 expect history_of(["/a"]).under(Id(9), Period.always()).is_empty()

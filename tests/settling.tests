@@ -1,7 +1,7 @@
 // Corrections that put another item at a path that a recorded change was given.
 
 import pathtime { Corrected, Event, History, Id, OnReuse, Period, Refusal, Span, Step }
-import ./helpers { Trip, after_trip, change, day, days, history_of }
+import ./helpers { Trip, after_trip, change, day, days, expect_refusal, history_of }
 
 test "withdrawing a removal and the creation after it needs a choice" {
   var history = history_of(["/a", "/a/x"])
@@ -126,4 +126,23 @@ test "a change that's impossible once it's settled is refused as it was listed" 
   }
 
   expect history == before
+}
+
+test "a move is settled when its parent's path is reused after a backdated rename" {
+  var history = history_of(["/a"])
+  _ = history.create(day(3), "/b")
+  history.move(day(4), "/b", "/a")
+  history.rename(day(2), "/a", "c")
+  moved = history.events()[3]
+  steps: List<Step> = [:add(change(2, "/a", :create))]
+  expect_refusal(edit history, :correction(steps), :event(moved), :path_reused)
+
+  (on_reuse, path, expected): (OnReuse, Text, Event) = each(
+    (:keep_items, "/c/b", Event { ..moved, parent_path: "/c" }),
+    (:go_by_paths, "/a/b", Event { ..moved, effect: :moved(Id(3)) }),
+  )
+
+  expect history.correct(steps, on_reuse) == Corrected { items: [Id(3)], settled: [moved] }
+  expect history.paths(Id(2)).last() == Span { path, period: days(4) }
+  expect history.events().last() == expected
 }
