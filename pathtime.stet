@@ -7,7 +7,7 @@
 
 pub module
 
-part correcting, merging, recording, retiring
+part correcting, given_paths, merging, recording, restoring, retiring
 part proofs/correcting, proofs/following, proofs/recording, proofs/retiring
 
 import bytes { Bytes }
