@@ -310,8 +310,8 @@ had backdated changes, corrections or refusals, or was read back.
 **Where the proofs stop**
 - They cover calls that return or refuse. That no call panics or runs forever is only tested. A few
   internal checks still run, and would panic at a bug.
-- meaning.stet and recording.stet define what an event and a change mean, and which are possible.
-  That those definitions are the right ones is only tested.
+- meaning.stet and the files in definitions/ define what an event and a change mean, and which are
+  possible. That those definitions are the right ones is only tested.
 - Of a correction, these are only tested:
   - when it's accepted;
   - that it adds and withdraws just what its steps say, in the right order;

@@ -7,8 +7,9 @@
 
 pub module
 
-part correcting, given_paths, merging, recording, restoring, retiring
-part proofs/correcting, proofs/following, proofs/recording, proofs/retiring
+part correcting, given_paths, merging, restoring, retiring
+part definitions/correcting, definitions/recording, definitions/restoring
+part proofs/correcting, proofs/following, proofs/recording, proofs/restoring, proofs/retiring
 
 import bytes { Bytes }
 import json { Json }

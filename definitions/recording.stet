@@ -80,36 +80,6 @@ spec fn is_subject(events: [Event], retired: Int, changes: [Change], n: Int, ite
     and added(before, retired, changes[n])?.item == item
 }
 
-// Whether `events` are the `saved` ones, with any paths that they lacked filled in.
-spec fn are_filled_in(events: [Event], saved: [Event]) -> Bool {
-  events.size == saved.size
-    and every i in 0..saved.size { is_filled_in(events[..i], events[i], saved[i]) }
-}
-
-// Whether `event` is `saved`, except that each path that it lacked is one that names its item just
-// after `past`.
-spec fn is_filled_in(past: [Event], event: Event, saved: Event) -> Bool {
-  is_same_change(event, saved)
-    and (if saved.item_path is none and not is_creation(saved) {
-      leads_to(past, event.item_path, saved.item)
-    } else {
-      event.item_path == saved.item_path
-    })
-    and if saved.parent_path is none and parent_given(saved) is some(parent) {
-      leads_to(past, event.parent_path, parent)
-    } else {
-      event.parent_path == saved.parent_path
-    }
-}
-
-spec fn is_same_change(a: Event, b: Event) -> Bool {
-  a.at == b.at and a.item == b.item and a.effect == b.effect
-}
-
-spec fn leads_to(events: [Event], given: Text?, item: Id) -> Bool {
-  given is some(path) and named(events, path_text.parse(path)) == item
-}
-
 // Whether a call that `was_accepted` or refused did all that it should with one change.
 spec fn History.follows_from(self, before: History, change: Change, was_accepted: Bool) -> Bool {
   earlier = events_of(before.journal.log)
@@ -187,57 +157,4 @@ spec fn in_order(changes: [Change], order: [Int]) -> [Change] {
   require every position in order { 0 <= position < changes.size }
 
   order.map(position => changes[position])
-}
-
-// Whether a step names this event, or one that's just like it.
-spec fn is_named(steps: [Step], event: Event) -> Bool {
-  any step in steps { step.old_event() == event }
-}
-
-// Whether a moment comes before every event that the steps name, and every change that they add.
-spec fn is_untouched(steps: [Step], at: Moment) -> Bool {
-  every step in steps {
-    match step {
-      :add(change) => at < change.at
-      :withdraw(event) => at < event.at
-      :replace(event, change) => at < event.at and at < change.at
-    }
-  }
-}
-
-// Whether `standing` is what a correction may make of an event that no step names.
-spec fn stands_as(event: Event, standing: Event, on_reuse: OnReuse) -> Bool {
-  match on_reuse {
-    :refuse => standing == event
-    :keep_items => is_same_change(standing, event)
-    :go_by_paths => standing.at == event.at and match event.effect {
-      :created(place) => standing.item == event.item
-        and standing.effect is :created(new_place)
-        and new_place.name == place.name
-      :moved(_) => standing.effect is :moved(_)
-      else => standing.effect == event.effect
-    }
-  }
-}
-
-// Whether the item has a creation that no step names, or that a step replaces with a creation.
-spec fn keeps_id(events: [Event], steps: [Step], item: Id) -> Bool {
-  (any event in events {
-    is_creation(event) and event.item == item and not is_named(steps, event)
-  })
-    or any step in steps {
-      step is :replace(event, change)
-        and is_creation(event)
-        and change.action is :create
-        and event.item == item
-    }
-}
-
-// Whether a step that creates an item may give it this id, when `id_count` have been given out.
-spec fn has_right_id(step: Step, item: Id, id_count: Int) -> Bool {
-  match step {
-    :replace(event, change) if change.action is :create and is_creation(event) => item == event.item
-    :add(change) | :replace(_, change) if change.action is :create => Int(item) > id_count
-    else => true
-  }
 }
