@@ -1,4 +1,4 @@
-// Turns changes into events, and fits them among the events that were recorded before.
+// Fits a batch of changes among the events that were recorded before.
 
 part of pathtime
 
@@ -15,25 +15,6 @@ fn date_order(changes: [Change]) -> List<Int> {
   }
 
   List.filled_by(changes.size, i => i).sorted_by(i => changes[i].at)
-}
-
-// Refuses a backdated change that's impossible at its own moment. The tree shows every moment, so
-// this takes no undoing of the later events.
-fn check_backdated(journal: Journal, created_count: Size, change: Change) fails Refusal {
-  spec past = through(events_of(journal.log), change.at)
-
-  claim if fails {
-    not (event_meant(past, change, Id(created_count + 1)) is some(event) and allows(past, event))
-  }
-
-  if not (journal.log.last() is some(last) and change.at < last.event.at) { return }
-
-  {
-    event = event_for(journal, Id(created_count + 1), change)
-    events.check(journal.tree, event, proof_only(past))
-  } catch reason {
-    fail Refusal { subject: :change(change), reason }
-  }
 }
 
 // Applies new changes and the events that were undone for them, in date order. An old event comes
@@ -143,101 +124,4 @@ fn merge(
 
   reapply_all(edit journal, later[redone..])
   items
-}
-
-fn append(edit journal: Journal, edit created_count: Size, change: Change) -> Id fails Reason {
-  proved require every event in events_of(journal.log) { event.at <= change.at }
-  proved require has_ids_to(events_of(journal.log), created_count)
-
-  spec past = events_of(old journal.log)
-  spec made = event_meant(past, change, Id(old created_count + 1))
-
-  claim succeeds == (made is some(event) and allows(past, event))
-  claim if succeeds {
-    made is some(event) and events_of(journal.log) == past + [event] and result == event.item
-  }
-
-  event = event_for(journal, Id(created_count + 1), change)
-  journal.append(event)
-  if event.effect is :created(_) { created_count += 1 }
-  event.item
-}
-
-// After a refusal, restores the events that had come after the first `kept`.
-fn put_back(edit journal: Journal, kept: Size, later: [Event]) {
-  spec earlier = events_of(old journal.log)[..kept]
-
-  proved require kept <= journal.log.size
-    and is_orderly(later)
-    and every event in later { is_new(events_of(journal.log)[..kept], event) }
-
-  claim events_of(journal.log) == earlier + later
-
-  _ = journal.rewind_to(kept)
-  reapply_all(edit journal, later) catch _ { panic("these events applied before") }
-}
-
-fn reapply_all(edit journal: Journal, later: [Event]) fails Refusal {
-  proved require is_orderly(later)
-    and every event in later { is_new(events_of(journal.log), event) }
-
-  claim events_of(old journal.log).is_prefix_of(events_of(journal.log))
-  claim succeeds == is_possible(events_of(old journal.log) + later)
-  claim if succeeds { events_of(journal.log) == events_of(old journal.log) + later }
-  claim every at: Moment {
-    if later.all(event => at < event.at) { journal.tree.agrees_with(old journal.tree, at) }
-  }
-
-  for event in later {
-    proof meaning.starts_possible(
-      events_of(journal.log) + [event],
-      events_of(old journal.log) + later,
-    )
-    reapply(edit journal, event)
-  }
-}
-
-fn reapply(edit journal: Journal, event: Event) fails Refusal {
-  proved require is_new(events_of(journal.log), event)
-
-  {
-    check_paths(journal, event)
-    journal.append(event)
-  } catch reason {
-    fail Refusal { subject: :event(event), reason }
-  }
-}
-
-// Looks up the items that a change's paths name at its moment.
-fn event_for(journal: Journal, new_id: Id, change: Change) -> Event fails Reason {
-  spec past = through(events_of(journal.log), change.at)
-
-  claim succeeds == (event_meant(past, change, new_id) is not none)
-  claim if succeeds {
-    event_meant(past, change, new_id) == result and fits_paths(past, result)
-  }
-
-  at = change.at
-  var names = path_text.parse_given(change.path)
-    else fail if change.action is :create { Reason.bad_name } else { :no_such_item }
-  var parent_path: Text? = none
-  effect: Effect = match change.action {
-    :create => {
-      name = names.pop() else fail :is_root
-      parent = look_up(journal, names, at) else fail :no_such_parent
-      parent_path = path_text.format(names)
-      return Event { at, item: new_id, effect: :created(Place { parent, name }), parent_path }
-    }
-    :rename(name) => :renamed(name)
-    :move(parent) => {
-      parent_names = path_text.parse_given(parent) else fail :no_such_parent
-      new_parent = look_up(journal, parent_names, at) else fail :no_such_parent
-      parent_path = path_text.format(parent_names)
-      :moved(new_parent)
-    }
-    :remove => :removed
-  }
-
-  item = look_up(journal, names, at) else fail :no_such_item
-  Event { at, item, effect, item_path: path_text.format(names), parent_path }
 }

@@ -7,7 +7,7 @@
 
 pub module
 
-part correcting, given_paths, merging, restoring, retiring
+part correcting, given_paths, merging, replaying, restoring, retiring
 part definitions/correcting, definitions/recording, definitions/restoring
 part proofs/correcting, proofs/following, proofs/recording, proofs/restoring, proofs/retiring
 
