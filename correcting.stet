@@ -240,9 +240,7 @@ fn replay(
         if was_settled { settled.push(event) }
       }
       :new(new) => {
-        items[new.step] = append_new(edit journal, edit created_count, new) catch reason {
-          fail Refusal { subject: :change(new.change), reason }
-        }
+        items[new.step] = append(edit journal, edit created_count, new.change, new.kept_id)
       }
     }
   }
@@ -298,41 +296,4 @@ fn with_parent(effect: Effect, parent: Id) -> Effect {
     :moved(_) => :moved(parent)
     :renamed(_) | :removed | :retired => effect
   }
-}
-
-fn append_new(edit journal: Journal, edit created_count: Size, new: NewChange) -> Id fails Reason {
-  spec past = events_of(old journal.log)
-
-  proved require has_ids_to(past, created_count)
-    and every event in past { event.at <= new.change.at }
-  proved require if new.kept_id is some(id) {
-    new.change.action is :create and not creates(past, id)
-  }
-
-  claim if succeeds {
-    events_of(journal.log).last() is some(event)
-      and events_of(journal.log) == past + [event]
-      and event.at == new.change.at
-      and event.item == result
-      and has_paths(event)
-      and is_creation(event) == (new.change.action is :create)
-      and not has_blank_path(new.change)
-  } else {
-    events_of(journal.log) == past
-  }
-
-  claim if succeeds and new.change.action is :create and new.kept_id is none {
-    Int(result) == created_count == old created_count + 1
-  } else {
-    created_count == old created_count
-  }
-
-  claim if succeeds and new.kept_id is some(id) { result == id }
-  claim every at: Moment {
-    at >= new.change.at or journal.tree.agrees_with(old journal.tree, at)
-  }
-
-  kept_id = new.kept_id else return append(edit journal, edit created_count, new.change)
-  journal.append(event_for(journal, kept_id, new.change))
-  kept_id
 }

@@ -117,9 +117,7 @@ fn merge(
       stays_wrong(before, retired, sorted, done + 1, [])
     }
 
-    items[position] = append(edit journal, edit created_count, change) catch reason {
-      fail Refusal { subject: :change(change), reason }
-    }
+    items[position] = append(edit journal, edit created_count, change)
   }
 
   reapply_all(edit journal, later[redone..])

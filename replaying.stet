@@ -67,22 +67,52 @@ fn reapply(edit journal: Journal, event: Event) fails Refusal {
   }
 }
 
-fn append(edit journal: Journal, edit created_count: Size, change: Change) -> Id fails Reason {
-  proved require every event in events_of(journal.log) { event.at <= change.at }
-  proved require has_ids_to(events_of(journal.log), created_count)
-
+// Applies a new change after all the journal's events, and returns its item. A creation gets the
+// next id, unless it has the `kept_id` of one that it replaces.
+fn append(
+  edit journal: Journal,
+  edit created_count: Size,
+  change: Change,
+  kept_id: Id? = none,
+) -> Id fails Refusal {
   spec past = events_of(old journal.log)
-  spec made = event_meant(past, change, Id(old created_count + 1))
+  spec made = event_meant(past, change, kept_id else Id(old created_count + 1))
+
+  proved require has_ids_to(past, created_count) and every event in past { event.at <= change.at }
+  proved require if kept_id is some(id) { change.action is :create and not creates(past, id) }
 
   claim succeeds == (made is some(event) and allows(past, event))
   claim if succeeds {
-    made is some(event) and events_of(journal.log) == past + [event] and result == event.item
+    made is some(event)
+      and events_of(journal.log) == past + [event]
+      and event.at == change.at
+      and event.item == result
+      and has_paths(event)
+      and is_creation(event) == (change.action is :create)
+      and not has_blank_path(change)
+  } else {
+    events_of(journal.log) == past
   }
 
-  event = event_for(journal, Id(created_count + 1), change)
-  journal.append(event)
-  if event.effect is :created(_) { created_count += 1 }
-  event.item
+  claim if succeeds and change.action is :create and kept_id is none {
+    Int(result) == created_count == old created_count + 1
+  } else {
+    created_count == old created_count
+  }
+
+  claim if succeeds and kept_id is some(id) { result == id }
+  claim every at: Moment {
+    at >= change.at or journal.tree.agrees_with(old journal.tree, at)
+  }
+
+  {
+    event = event_for(journal, kept_id else Id(created_count + 1), change)
+    journal.append(event)
+    if event.effect is :created(_) and kept_id is none { created_count += 1 }
+    event.item
+  } catch reason {
+    fail Refusal { subject: :change(change), reason }
+  }
 }
 
 // Looks up the items that a change's paths name at its moment.
