@@ -233,10 +233,7 @@ fn replay(
     match entry {
       :withdrawn(_) => {}
       :recorded(event) => {
-        was_settled = carry_over(edit journal, event, on_reuse) catch reason {
-          fail Refusal { subject: :event(event), reason }
-        }
-
+        was_settled = reapply(edit journal, event, on_reuse)
         if was_settled { settled.push(event) }
       }
       :new(new) => {
@@ -246,54 +243,4 @@ fn replay(
   }
 
   Corrected { items, settled }
-}
-
-// Applies a recorded event again. Returns whether it had a reused path to settle.
-fn carry_over(edit journal: Journal, event: Event, on_reuse: OnReuse) -> Bool fails Reason {
-  spec past = events_of(old journal.log)
-
-  proved require is_new(past, event) and has_paths(event)
-
-  claim if succeeds {
-    events_of(journal.log).last() is some(standing)
-      and events_of(journal.log) == past + [standing]
-      and stands_as(event, standing, on_reuse)
-      and has_paths(standing)
-  } else {
-    events_of(journal.log) == past
-  }
-
-  claim every at: Moment {
-    at >= event.at or journal.tree.agrees_with(old journal.tree, at)
-  }
-
-  (item, parent) = (other_item(journal, event), other_parent(journal, event))
-  if item is none and parent is none {
-    journal.append(event)
-    return false
-  }
-
-  var settled = copy event
-  match on_reuse {
-    :refuse => fail :path_reused
-    :go_by_paths => {
-      if item is some(holder) { settled.item = holder }
-      if parent is some(holder) { settled.effect = with_parent(event.effect, holder) }
-    }
-    :keep_items => {
-      if item is not none { settled.item_path = none }
-      if parent is not none { settled.parent_path = none }
-    }
-  }
-
-  journal.append(with_paths(journal, settled))
-  true
-}
-
-fn with_parent(effect: Effect, parent: Id) -> Effect {
-  match effect {
-    :created(place) => :created(Place { ..place, parent })
-    :moved(_) => :moved(parent)
-    :renamed(_) | :removed | :retired => effect
-  }
 }

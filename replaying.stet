@@ -52,18 +52,71 @@ fn reapply_all(edit journal: Journal, later: [Event]) fails Refusal {
       events_of(journal.log) + [event],
       events_of(old journal.log) + later,
     )
-    reapply(edit journal, event)
+    _ = reapply(edit journal, event, :refuse)
   }
 }
 
-fn reapply(edit journal: Journal, event: Event) fails Refusal {
-  proved require is_new(events_of(journal.log), event)
+// Applies a recorded event again, after all the journal's. Returns whether it had a reused path to
+// settle.
+fn reapply(edit journal: Journal, event: Event, on_reuse: OnReuse) -> Bool fails Refusal {
+  spec past = events_of(old journal.log)
+
+  proved require is_new(past, event)
+
+  claim if on_reuse is :refuse {
+    succeeds == (allows(past, event) and fits_paths(past, event))
+  }
+
+  claim if succeeds {
+    events_of(journal.log).last() is some(standing)
+      and events_of(journal.log) == past + [standing]
+      and stands_as(event, standing, on_reuse)
+      and if has_paths(event) { has_paths(standing) }
+  } else {
+    events_of(journal.log) == past
+  }
+
+  claim every at: Moment {
+    at >= event.at or journal.tree.agrees_with(old journal.tree, at)
+  }
 
   {
-    check_paths(journal, event)
-    journal.append(event)
+    settled = settle(journal, event, on_reuse)
+    if settled is some(standing) { journal.append(standing) } else { journal.append(event) }
+    settled is not none
   } catch reason {
     fail Refusal { subject: :event(event), reason }
+  }
+}
+
+// Returns what becomes of an event that has a reused path, or none if it has no such path.
+fn settle(journal: Journal, event: Event, on_reuse: OnReuse) -> Event? fails Reason {
+  proved require is_new(events_of(journal.log), event)
+
+  (item, parent) = (other_item(journal, event), other_parent(journal, event))
+  if item is none and parent is none { return none }
+
+  var settled = copy event
+  match on_reuse {
+    :refuse => fail :path_reused
+    :go_by_paths => {
+      if item is some(holder) { settled.item = holder }
+      if parent is some(holder) { settled.effect = with_parent(event.effect, holder) }
+    }
+    :keep_items => {
+      if item is not none { settled.item_path = none }
+      if parent is not none { settled.parent_path = none }
+    }
+  }
+
+  with_paths(journal, settled)
+}
+
+fn with_parent(effect: Effect, parent: Id) -> Effect {
+  match effect {
+    :created(place) => :created(Place { ..place, parent })
+    :moved(_) => :moved(parent)
+    :renamed(_) | :removed | :retired => effect
   }
 }
 
