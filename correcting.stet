@@ -150,7 +150,8 @@ fn plan(later: [Event], kept: Int, steps: [Step], positions: [Int?]) -> List<Ent
   entries.sorted_by(entry => entry.at())
 }
 
-// Applies a plan to a journal that has been rewound for it.
+// Applies a plan to a journal that has been rewound for it. replaying.stet says why batches don't
+// come through here.
 fn replay(
   edit journal: Journal,
   edit created_count: Size,

@@ -18,7 +18,7 @@ fn date_order(changes: [Change]) -> List<Int> {
 }
 
 // Applies new changes and the events that were undone for them, in date order. An old event comes
-// before a new change with the same moment.
+// before a new change with the same moment. replaying.stet says why this isn't a case of `replay`.
 fn merge(
   edit journal: Journal,
   edit created_count: Size,

@@ -295,7 +295,9 @@ pub fn History.record_all(edit self, changes: [Change]) -> List<Id> fails Refusa
   }
 
   // A refusal leaves the history as it was.
-  claim if fails { @is_same_as(old self) }
+  claim if fails { @is_same_as(old self) } by {
+    meaning.same_places(@journal.tree, old @journal.tree, before)
+  }
 
   proof unused_ids(self)
   first = changes.min_by(change => change.at) else return []
@@ -303,17 +305,11 @@ pub fn History.record_all(edit self, changes: [Change]) -> List<Id> fails Refusa
   proof first_decides(before, retired, sorted, Id(@created_count + 1))
   check_backdated(@journal, @created_count, first)
   kept = (@journal.log.find_last_where(step => step.event.at <= first.at) else -1) + 1
-  later = @journal.rewind_to(kept)
-  spec earlier = events_of(@journal.log)
-  prove events_of(old @journal.log) == earlier + later
-  prove every event in later { is_new(earlier, event) }
-  created_count = @created_count
-  merge(edit @journal, edit @created_count, changes, later) catch refusal {
-    put_back(edit @journal, kept, later)
-    @created_count = created_count
-    proof meaning.same_places(@journal.tree, old @journal.tree, earlier + later)
-    fail refusal
-  }
+  rewrite(edit @journal, edit @created_count, kept, (journal, created_count, later) => {
+    prove before == events_of(journal.log) + later
+    prove every event in later { is_new(events_of(journal.log), event) }
+    merge(edit journal, edit created_count, changes, later)
+  })
 }
 
 // Carries out all of these steps or none of them. Only the outcome has to be possible, and the
@@ -358,7 +354,9 @@ pub fn History.correct(edit self, steps: [Step], on_reuse: OnReuse = :refuse) ->
   }
 
   // A refusal leaves the history as it was.
-  claim if fails { @is_same_as(old self) }
+  claim if fails { @is_same_as(old self) } by {
+    meaning.same_places(@journal.tree, old @journal.tree, before)
+  }
 
   // If it only adds, its first change is judged by the history as it stands, like a batch's.
   if steps.all(step => step is :add(_))
@@ -368,17 +366,11 @@ pub fn History.correct(edit self, steps: [Step], on_reuse: OnReuse = :refuse) ->
 
   positions = find_named(@journal, steps)
   kept = count_untouched(@journal, steps, positions)
-  later = @journal.rewind_to(kept)
-  spec earlier = events_of(@journal.log)
-  prove before == earlier + later
-  entries = plan(later, kept, steps, positions)
-  created_count = @created_count
-  replay(edit @journal, edit @created_count, entries, steps, on_reuse) catch refusal {
-    put_back(edit @journal, kept, later)
-    @created_count = created_count
-    proof meaning.same_places(@journal.tree, old @journal.tree, earlier + later)
-    fail refusal
-  }
+  rewrite(edit @journal, edit @created_count, kept, (journal, created_count, later) => {
+    prove before == events_of(journal.log) + later
+    entries = plan(later, kept, steps, positions)
+    replay(edit journal, edit created_count, entries, steps, on_reuse)
+  })
 }
 
 // Returns what has been recorded, in date order, with one event for each change. A mark for each

@@ -1,5 +1,10 @@
 // What batches and corrections share. Each undoes the events that it may affect, and then applies
 // its new changes and the old events in date order.
+//
+// The two loops that do so stay apart: `merge` for a batch, and `replay` for a correction. `merge`
+// is proved to accept exactly the possible batches, and to add exactly their events. Of `replay`,
+// which also withdraws, replaces and settles, that's only tested, so a batch that went through it
+// would lose those claims. It would also pay for a plan, which copies and sorts the later events.
 
 part of pathtime
 
@@ -19,6 +24,26 @@ fn check_backdated(journal: Journal, created_count: Size, change: Change) fails 
     events.check(journal.tree, event, proof_only(past))
   } catch reason {
     fail Refusal { subject: :change(change), reason }
+  }
+}
+
+// Undoes all but the first `kept` events, and hands them to `redo`, which applies what takes their
+// place. If that refuses, the journal and the count of ids are put back as they were.
+//
+// The claims on `record_all` and `correct` cover this. A claim or a proof step here would have to
+// hold whatever their closures had captured, and so can't be proved.
+fn rewrite<T: Owned>(
+  edit journal: Journal,
+  edit created_count: Size,
+  kept: Size,
+  redo: fn(edit Journal, edit Size, [Event]) -> T fails Refusal,
+) -> T fails Refusal {
+  later = journal.rewind_to(kept)
+  count_before = created_count
+  redo(edit journal, edit created_count, later) catch refusal {
+    put_back(edit journal, kept, later)
+    created_count = count_before
+    fail refusal
   }
 }
 

@@ -1,6 +1,5 @@
 // Backdated changes that put another item at a path that a later change was given.
 
-import bytes
 import json
 import pathtime { Action, Change, Event, History, Id, Refusal, Removal, Span }
 import ./helpers { Trip, after_trip, change, day, days, expect_refusal, history_of }
