@@ -82,8 +82,8 @@ fn reapply_all(edit journal: Journal, later: [Event]) fails Refusal {
 }
 
 // Applies a recorded event again, after all the journal's. Returns whether it had a reused path to
-// settle.
-fn reapply(edit journal: Journal, event: Event, on_reuse: OnReuse) -> Bool fails Refusal {
+// settle. It's inline because a backdated change calls it for every later event.
+inline fn reapply(edit journal: Journal, event: Event, on_reuse: OnReuse) -> Bool fails Refusal {
   spec past = events_of(old journal.log)
 
   proved require is_new(past, event)
@@ -105,22 +105,24 @@ fn reapply(edit journal: Journal, event: Event, on_reuse: OnReuse) -> Bool fails
     at >= event.at or journal.tree.agrees_with(old journal.tree, at)
   }
 
+  (item, parent) = (other_item(journal, event), other_parent(journal, event))
+  is_reused = item is not none or parent is not none
   {
-    settled = settle(journal, event, on_reuse)
-    if settled is some(standing) { journal.append(standing) } else { journal.append(event) }
-    settled is not none
+    if is_reused {
+      journal.append(with_paths(journal, settle(event, item, parent, on_reuse)))
+    } else {
+      journal.append(event)
+    }
   } catch reason {
     fail Refusal { subject: :event(event), reason }
   }
+
+  is_reused
 }
 
-// Returns what becomes of an event that has a reused path, or none if it has no such path.
-fn settle(journal: Journal, event: Event, on_reuse: OnReuse) -> Event? fails Reason {
-  proved require is_new(events_of(journal.log), event)
-
-  (item, parent) = (other_item(journal, event), other_parent(journal, event))
-  if item is none and parent is none { return none }
-
+// Returns what becomes of an event whose paths have come to name another `item` or `parent`. A path
+// that has to be written again is left out.
+fn settle(event: Event, item: Id?, parent: Id?, on_reuse: OnReuse) -> Event fails Reason {
   var settled = copy event
   match on_reuse {
     :refuse => fail :path_reused
@@ -134,7 +136,7 @@ fn settle(journal: Journal, event: Event, on_reuse: OnReuse) -> Event? fails Rea
     }
   }
 
-  with_paths(journal, settled)
+  settled
 }
 
 fn with_parent(effect: Effect, parent: Id) -> Effect {
