@@ -8,7 +8,7 @@
 part proofs/stays
 
 import ./crossings { Agenda, Crossing }
-import ./period { Period, is_before }
+import ./period { Period, are_apart, is_before }
 import ./rosters { Rosters }
 import ./tree { Id, Levels, Tree }
 
@@ -42,9 +42,9 @@ pub fn of(tree: Tree, ancestor: Id, period: Period) -> List<Descendant> {
   loop {
     invariant period.has(now) and is_watched(search, stays, agenda, now)
 
-    // The record is right before `now`. Whatever is wrong at `now` has a crossing still to come, or
+    // The stays are right until `now`. Whatever is wrong at `now` has a crossing still to come, or
     // is under something that has.
-    invariant is_settled(search, stays, now) and is_explained(search, stays, agenda, now)
+    invariant is_right_so_far(search, stays, now) and is_explained(search, stays, agenda, now)
 
     spec waiting = agenda
     crossing = agenda.pop() else {
@@ -66,7 +66,7 @@ pub fn of(tree: Tree, ancestor: Id, period: Period) -> List<Descendant> {
   }
 }
 
-// Whether the record has an item inside and its parent outside, or the other way around. If not,
+// Whether the stays have an item inside and its parent outside, or the other way around. If not,
 // the item needs nothing of its own, so there's no need to climb through the folders above it.
 fn is_out_of_step(tree: Tree, ancestor: Id, stays: Stays, crossing: Crossing) -> Bool {
   (at, item) = (crossing.at, crossing.item)
@@ -79,7 +79,7 @@ fn is_out_of_step(tree: Tree, ancestor: Id, stays: Stays, crossing: Crossing) ->
   is_noted(stays, item, at) != is_parent_inside
 }
 
-// Whether the record has an item inside, at the moment that the search has got to.
+// Whether the stays have an item inside, at the moment that the search has got to.
 fn is_noted(stays: Stays, item: Id, now: Moment) -> Bool {
   stays.get(item) is some(periods) and periods[periods.size - 1].has(now)
 }
@@ -97,11 +97,11 @@ fn spread(
   spec search = Search { tree, ancestor, period }
 
   proved require tree.has_no_cycles() and period.has(crossing.at) and crossing.item != ancestor
-  proved require is_settled(search, stays, crossing.at)
+  proved require is_right_so_far(search, stays, crossing.at)
   proved require rosters.are_right(tree, period, crossing.at)
   proved require is_watched(search, stays, agenda, crossing.at)
 
-  claim is_settled(search, stays, crossing.at)
+  claim is_right_so_far(search, stays, crossing.at)
   claim rosters.are_right(tree, period, crossing.at)
   claim is_watched(search, stays, agenda, crossing.at)
   claim every other: Crossing { not (old agenda).has(other) or agenda.has(other) }
@@ -126,7 +126,7 @@ fn spread(
 
     spec waiting = pending
     is_first_time = not stays.has(item)
-    if not mark(proof_only(search), edit stays, item, rest, is_inside) { continue }
+    if not note_stay(proof_only(search), edit stays, item, rest, is_inside) { continue }
 
     spec earlier = agenda
     if is_first_time { agenda.watch(tree, item, rest) }
@@ -148,19 +148,19 @@ fn spread(
 }
 
 // Notes whether an item is inside for the `rest` of the search, and returns true if that's news.
-fn mark(
+fn note_stay(
   search: ProofOnly<Search>,
   edit stays: Stays,
   item: Id,
   rest: Period,
   is_inside: Bool,
 ) -> Bool {
-  proved require is_settled(search, stays, rest.from)
+  proved require is_right_so_far(search, stays, rest.from)
     and search.period.has(rest.from)
     and rest.until == search.period.until
   proved require is_inside == is_under(search.tree, item, search.ancestor, rest.from)
 
-  claim is_settled(search, stays, rest.from)
+  claim is_right_so_far(search, stays, rest.from)
   claim result == is_wrong(search, old stays, item, rest.from)
   claim if result { item != search.ancestor and search.has_found(item) }
   claim every other: Id {
@@ -173,21 +173,21 @@ fn mark(
   }
 
   at = rest.from
-  proof unfold is_settled(search, stays, at)
-  prove are_settled(search, item, periods_of(stays, item), at)
+  proof unfold is_right_so_far(search, stays, at)
+  prove are_right_so_far(search, item, periods_of(stays, item), at)
   was_inside = is_noted(stays, item, at)
   prove was_inside == holds(stays, item, at)
   if was_inside == is_inside { return false }
 
   edit periods = stays.get_or_insert(item, [])
   if is_inside { periods.push(rest) } else { periods[periods.size - 1].until = at }
-  prove are_settled(search, item, periods, at)
+  prove are_right_so_far(search, item, periods, at)
     and periods.any(period => period.has(at)) == is_inside
   prove every other: Id {
     other == item or periods_of(stays, other) == periods_of(old stays, other)
   }
 
-  proof unfold is_settled(search, stays, at)
+  proof unfold is_right_so_far(search, stays, at)
   true
 }
 
@@ -224,10 +224,4 @@ pub spec fn is_tidy(found: [Descendant]) -> Bool {
     and every descendant in found {
       descendant.periods.size > 0 and are_apart(descendant.periods)
     }
-}
-
-pub spec fn are_apart(periods: [Period]) -> Bool {
-  every j in 0..periods.size {
-    every i in 0..j { periods[i].until is some(end) and end < periods[j].from }
-  }
 }

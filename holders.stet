@@ -1,7 +1,6 @@
 // Every item that had a path during a period.
 
-import ./descendants { are_apart }
-import ./period { Period, is_before, sooner }
+import ./period { Period, are_apart, is_before, sooner }
 import ./tree { Id, Tree }
 
 // Returns when each item had the path, in the order that they first had it. It skips from each

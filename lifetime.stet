@@ -55,7 +55,7 @@ fn end(tree: Tree, item: Id, from: Moment) -> Moment? {
       if tree.reaches(item, root, at) { is_before(at, gone) }
     }
 
-    gone = tree.settled_since(item, last_before(gone))
+    gone = tree.in_place_since(item, last_before(gone))
   }
 
   gone

@@ -23,7 +23,7 @@ import ./meaning {
   is_possible, matches, named, names_no_other, parent_given, through,
 }
 import ./path_text
-import ./period
+import ./period { are_apart }
 import ./spans
 import ./tree { Tree }
 
@@ -474,9 +474,7 @@ pub fn History.follow_during(self, path: Str, period: Period, now: Moment) -> Li
   }
 
   // An item's periods are in order and don't touch. Items come once each, by their first periods.
-  claim every holder in result {
-    holder.periods.size > 0 and descendants.are_apart(holder.periods)
-  }
+  claim every holder in result { holder.periods.size > 0 and are_apart(holder.periods) }
 
   claim every j in 0..result.size {
     every i in 0..j {

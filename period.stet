@@ -67,3 +67,10 @@ pub fn Period.overlap(self, other: Period) -> Period? {
   until = sooner(@until, other.until)
   if is_before(from, until) { Period { from, until } } else { none }
 }
+
+// Whether the periods are in order, and no two of them overlap or touch.
+pub spec fn are_apart(periods: [Period]) -> Bool {
+  every j in 0..periods.size {
+    every i in 0..j { periods[i].until is some(end) and end < periods[j].from }
+  }
+}

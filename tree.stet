@@ -241,7 +241,7 @@ pub fn Tree.is_within(self, item: Id, ancestor: Id, at: Moment) -> Bool {
 }
 
 // Returns the moment since which neither the item nor anything above it has changed its place.
-pub fn Tree.settled_since(self, item: Id, at: Moment) -> Moment {
+pub fn Tree.in_place_since(self, item: Id, at: Moment) -> Moment {
   claim result <= at
   claim every earlier: Moment {
     if result <= earlier <= at { @reaches(item, root, earlier) == @reaches(item, root, at) }

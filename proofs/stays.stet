@@ -1,4 +1,4 @@
-// The search keeps its record right for every moment before the one that it has got to. At that
+// The search keeps its stays right for every moment before the one that it has got to. At that
 // moment, an item is only wrong if it has a crossing still to come, or if its parent is wrong too.
 
 part of descendants
@@ -26,7 +26,7 @@ spec fn has_wrong_parent(search: Search, stays: Stays, item: Id, at: Moment) -> 
 }
 
 // Whether an item's periods are right before `now`, and carry on from there without a change.
-spec fn are_settled(search: Search, item: Id, periods: [Period], now: Moment) -> Bool {
+spec fn are_right_so_far(search: Search, item: Id, periods: [Period], now: Moment) -> Bool {
   are_apart(periods)
     and (every period in periods {
       search.period.from <= period.from <= now
@@ -41,10 +41,10 @@ spec fn are_settled(search: Search, item: Id, periods: [Period], now: Moment) ->
     }
 }
 
-spec fn is_settled(search: Search, stays: Stays, now: Moment) -> Bool {
+spec fn is_right_so_far(search: Search, stays: Stays, now: Moment) -> Bool {
   opaque
 
-  (every item: Id { are_settled(search, item, periods_of(stays, item), now) })
+  (every item: Id { are_right_so_far(search, item, periods_of(stays, item), now) })
     and every _, periods in stays { periods.size > 0 }
 }
 
@@ -114,7 +114,7 @@ proof fn in_step(search: Search, stays: Stays, crossing: Crossing) {
   spec at = crossing.at
   spec item = crossing.item
 
-  require is_settled(search, stays, at), search.period.has(at)
+  require is_right_so_far(search, stays, at), search.period.has(at)
   require not is_out_of_step(search.tree, search.ancestor, stays, crossing)
 
   claim if is_wrong(search, stays, item, at) { has_wrong_parent(search, stays, item, at) }
@@ -175,7 +175,7 @@ proof fn goes_wrong(
   item: Id,
 ) {
   require is_watched(search, stays, agenda, now),
-    is_settled(search, stays, now),
+    is_right_so_far(search, stays, now),
     search.period.has(now),
     search.period.has(at),
     now <= at
@@ -201,7 +201,7 @@ proof fn goes_wrong(
 }
 
 proof fn carries_on(search: Search, stays: Stays, now: Moment, at: Moment, item: Id) {
-  require is_settled(search, stays, now), search.period.has(now)
+  require is_right_so_far(search, stays, now), search.period.has(now)
   claim if not search.period.has(at) {
     not holds(stays, item, at)
   } else if at < now {
@@ -211,13 +211,13 @@ proof fn carries_on(search: Search, stays: Stays, now: Moment, at: Moment, item:
   }
 }
 
-// Once a moment's crossings are done, the record is right until the next one.
+// Once a moment's crossings are done, the stays are right until the next one.
 proof fn right_until(search: Search, stays: Stays, agenda: Agenda, now: Moment, next: Moment?) {
   require search.tree.has_no_cycles(),
     is_watched(search, stays, agenda, now),
     search.period.has(now),
     is_before(now, next)
-  require is_settled(search, stays, now), is_explained(search, stays, agenda, now)
+  require is_right_so_far(search, stays, now), is_explained(search, stays, agenda, now)
   require every crossing: Crossing { not (agenda.has(crossing) and is_before(crossing.at, next)) }
 
   claim every item: Id, at: Moment {
@@ -250,10 +250,10 @@ proof fn advances(search: Search, stays: Stays, agenda: Agenda, now: Moment, nex
     search.period.has(now),
     search.period.has(next),
     now < next
-  require is_settled(search, stays, now), is_explained(search, stays, agenda, now)
+  require is_right_so_far(search, stays, now), is_explained(search, stays, agenda, now)
   require every crossing: Crossing { not (agenda.has(crossing) and crossing.at < next) }
 
-  claim is_settled(search, stays, next) and is_explained(search, stays, agenda, next)
+  claim is_right_so_far(search, stays, next) and is_explained(search, stays, agenda, next)
 
   right_until(search, stays, agenda, now, next)
 
