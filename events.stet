@@ -1,4 +1,7 @@
 // What can happen to an item, and when that's allowed.
+//
+// Careful: all but `check` and `undo` is used to read a history back. Editing that code can stop
+// the build of every program that saves one, so read the top of restoring.stet first.
 
 import bytes { Bytes }
 import json { Json }
@@ -44,7 +47,8 @@ pub table Reason | message: Str {
   no_such_change | "the history has no such change, or an earlier step has named it"
 }
 
-// An event that has been applied, and the place that its item had just before.
+// An event that has been applied, and the place that its item had just before. It has nothing to do
+// with a correction's `Step`, but has to keep its name, since reading a history back uses it.
 pub data Step { event: Event, before: Place? }
 
 // Applies an event to a tree that has no later ones. `past` is the events that made the tree.
@@ -83,6 +87,9 @@ pub fn apply(edit tree: Tree, event: Event, past: ProofOnly<List<Event>>) -> Ste
 }
 
 // Fails as `apply` would after `past`, but changes nothing, so the tree may have later events.
+//
+// It repeats the start of `apply`, which can't be changed to call it: see the top of this file.
+// Edit the two together. Their claims prove that they accept the same events.
 pub fn check(tree: Tree, event: Event, past: ProofOnly<List<Event>>) fails Reason {
   proved require meaning.matches(tree, event.at, past)
 

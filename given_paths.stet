@@ -1,5 +1,8 @@
 // The paths that an event was given: finds what they name, checks that none has been reused, and
 // fills in those that are missing. Batches, corrections and `from_events` all rely on this.
+//
+// Careful: all of this file is used to read a history back. Editing that code can stop the build of
+// every program that saves one, so read the top of restoring.stet first.
 
 part of pathtime
 

@@ -1,4 +1,7 @@
 // The events in date order, and the tree that they make.
+//
+// Careful: all but the undoing is used to save a history or read it back. Editing that code can
+// stop the build of every program that saves one, so read the top of restoring.stet first.
 
 import ./events { Event, Reason, Step }
 import ./meaning { allows, fits_paths, is_new, is_possible, shows }

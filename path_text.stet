@@ -1,4 +1,7 @@
 // Paths as text, such as "/Sales/EMEA".
+//
+// Careful: `is_name`, `parse` and `format` are used to read a history back. Editing that code can
+// stop the build of every program that saves one, so read the top of restoring.stet first.
 
 // A name can't be empty or hold a slash, or two items could have paths that read the same.
 pub fn is_name(text: Str) -> Bool {

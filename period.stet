@@ -1,4 +1,7 @@
 // Stretches of time.
+//
+// Careful: `is_before` and `sooner` are used to read a history back. Editing that code can stop the
+// build of every program that saves one, so read the top of restoring.stet first.
 
 // The time from `from` up to, but not including, `until`. It has no end if `until` is none, and it
 // is never empty.

@@ -1,6 +1,9 @@
 // Keeps retired ids in a list of events.
 //
 // A history itself holds no marks, so a backdated change never has to replay them.
+//
+// Careful: this file's functions save a history and read it back. Editing that code can stop the
+// build of every program that saves one, so read the top of restoring.stet first.
 
 part of pathtime
 

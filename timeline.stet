@@ -1,4 +1,7 @@
 // Values that change over time.
+//
+// Careful: most of this file is used to read a history back. Editing that code can stop the build
+// of every program that saves one, so read the top of restoring.stet first.
 
 import ./period { Period, earliest, is_before, sooner }
 

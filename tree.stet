@@ -2,6 +2,9 @@
 //
 // An item only knows its own parent and name. A path is worked out when it's asked for, so moving
 // an item touches none of its descendants.
+//
+// Careful: much of this file is used to read a history back. Editing that code can stop the build
+// of every program that saves one, so read the top of restoring.stet first.
 
 part proofs/tree
 
