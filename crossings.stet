@@ -17,7 +17,8 @@ pub fn Agenda.new() -> Agenda {
 }
 
 // Adds a crossing for each time that an item takes or leaves a place in the folder during the
-// period. One that's there from the start takes its place then.
+// period. One that's there from the start takes its place then. descendants.stet says why a
+// roster asks the tree for the same children.
 pub fn Agenda.watch(edit self, tree: Tree, folder: Id, period: Period) {
   claim every crossing: Crossing {
     if (old self).has(crossing) {

@@ -4,6 +4,12 @@
 // an item's subtree if it really did. So a large folder that's often moved around inside the
 // ancestor is visited once, and not once for each move. It learns of those moments from each folder
 // as that first comes in, and so never looks into one that doesn't.
+//
+// `Agenda.watch` and `Rosters.children` each ask the tree for a folder's children, at most once for
+// each folder, because neither can answer the other's question. The agenda says what happens next
+// in any folder, and forgets a crossing once it's past, so it can't list what a folder brings along
+// when it comes back. A roster can, but it only moves on when its own folder comes in or goes out,
+// so it can't say when a child comes or goes in between.
 
 part proofs/stays
 

@@ -1,7 +1,8 @@
 // Each item's children, for a search that only goes forward in time.
 //
 // To list an item's children, the tree looks at every name that was ever used in it. A roster asks
-// it once, and from then on only handles the children that have come or gone.
+// it once, and from then on only handles the children that have come or gone. descendants.stet
+// says why the agenda asks for the same children.
 
 import ./period { Period }
 import ./timeline { Run }
