@@ -4,12 +4,12 @@
 //
 // A change takes effect at its own moment. Changes with the same moment apply in the order they
 // were recorded, and a query sees only the outcome of them all.
-//
+
+pub module
+
 // Careful: `History`, `Refusal`, `from_events` and `events` are used to save a history and read it
 // back. Editing that code can stop the build of every program that saves one, so read the top of
 // restoring.stet first.
-
-pub module
 
 part correcting, given_paths, merging, replaying, restoring, retiring
 part definitions/correcting, definitions/recording, definitions/restoring
