@@ -6,6 +6,7 @@
 
 import pathtime { Action, Change, History, Id, Period, Reason, Refusal, Step }
 import random { Rng }
+import ./timing { TooSlow, WrongAnswer, day, time_of }
 
 const small_size = 250
 const scale = 16
@@ -23,8 +24,6 @@ type Activity = rename_file | remove_file | move_project | rename_project | remo
 
 // The file at position n was created on day n.
 data Sample { history: History, files: List<Id> }
-
-fn day(n: Int) -> Moment { Moment.epoch() + 24h * n }
 
 fn sample(activities: [Activity], days: Int) -> Sample {
   var history = History.new(), files = List<Id>(), shelf = "/shelf0", project = "project"
@@ -127,25 +126,28 @@ fn correct_one_busy_moment(asked: Sample) -> Bool {
   withdraw_from_the_end(Sample { history, files: [] })
 }
 
-data WrongAnswer { job: Text }
-data TooSlow { job: Text, on_small: Duration, on_large: Duration }
+type Which = small | large
 
-fn time_of<E>(job: Str, repeats: Int, is_right: fn() -> Bool fails E) -> Duration {
-  start = Clock.monotonic()
-  for _ in 0..repeats {
-    if not is_right() { fail WrongAnswer { job } }
+// Checks that some repeats of a job on the large history take about as long as some on the small.
+fn check_slowdown<E>(
+  job: Str,
+  small_repeats: Int,
+  large_repeats: Int,
+  is_right: fn(Which) -> Bool fails E,
+) {
+  for attempt in 1..=tries {
+    limit = time_of(job, small_repeats * attempt, none, _ => is_right(:small)) * most_slowdown
+    taken = time_of(job, large_repeats * attempt, none, _ => is_right(:large))
+    if taken <= limit { return }
+    if attempt == tries { fail TooSlow { job, taken, limit } }
   }
-
-  Clock.monotonic() - start
 }
 
+// Checks a job whose time may grow with the history, and no faster.
 fn check_growth<E>(job: Str, small: Sample, large: Sample, is_right: fn(Sample) -> Bool fails E) {
-  for attempt in 1..=tries {
-    on_small = time_of(job, scale * attempt, () => is_right(small))
-    on_large = time_of(job, attempt, () => is_right(large))
-    if on_large <= on_small * most_slowdown { return }
-    if attempt == tries { fail TooSlow { job, on_small, on_large } }
-  }
+  check_slowdown(job, scale, 1, which => {
+    if which is :small { is_right(small) } else { is_right(large) }
+  })
 }
 
 // Checks a job that what the large history adds shouldn't slow down at all.
@@ -156,12 +158,9 @@ fn check_no_growth<E>(
   is_right: fn(edit History) -> Bool fails E,
 ) {
   repeats = 200  // Once is too quick to time.
-  for attempt in 1..=tries {
-    on_small = time_of(job, repeats * attempt, () => is_right(edit small))
-    on_large = time_of(job, repeats * attempt, () => is_right(edit large))
-    if on_large <= on_small * most_slowdown { return }
-    if attempt == tries { fail TooSlow { job, on_small, on_large } }
-  }
+  check_slowdown(job, repeats, repeats, which => {
+    if which is :small { is_right(edit small) } else { is_right(edit large) }
+  })
 }
 
 const folder_count = 12

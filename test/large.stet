@@ -5,13 +5,12 @@
 
 import json
 import pathtime { Change, History, Holder, Id, Period, Step, root }
+import ./timing { day, report, time_of }
 
 const file_count = 100_000
 const folder_count = 100
 const move_count = 1000
 const depth = 2000
-
-fn day(n: Int) -> Moment { Moment.epoch() + 24h * n }
 
 fn project_path(moves: Int) -> Text { "/archive/shelf{moves % 2}/project" }
 
@@ -32,12 +31,8 @@ fn changes() -> List<Change> {
   moves.reversed() + paths.map(path => Change { at: day(0), path, action: :create })
 }
 
-data WrongAnswer { job: Text }
-
 fn timed<E>(job: Str, is_right: fn() -> Bool fails E) {
-  start = Clock.monotonic()
-  if not is_right() { fail WrongAnswer { job } }
-  Console.print("{job}: {(Clock.monotonic() - start).ms()} ms")
+  report(job, time_of(job, 1, none, _ => is_right()))
 }
 
 // A late log replaces a full folder, and then all its files turn out never to have existed.

@@ -3,36 +3,18 @@
 // Each limit is many times what its job takes, and well under what it takes with needless work.
 
 import pathtime { Change, Descendant, History, Id, Period, Reason, Refusal }
+import ./timing { TooSlow, WrongAnswer, day, days, report, time_of }
 
 // A busy machine can spoil one timing.
 const tries = 3
 
-fn day(n: Int) -> Moment { Moment.epoch() + 24h * n }
-
-fn days(from: Int, until: Int? = none) -> Period {
-  Period { from: day(from), until: until.map(n => day(n)) }
-}
-
-data WrongAnswer { job: Text }
-data TooSlow { job: Text, limit: Duration }
-
-// Does each of a job's numbered parts, and gives up on a try as soon as it's late.
+// Checks that all of a job's numbered parts can be done within the limit.
 fn check<E>(job: Str, limit: Duration, parts: Int, is_right: fn(Int) -> Bool fails E) {
-  for _ in 0..tries {
-    start = Clock.monotonic()
-    for part in 0..parts {
-      if not is_right(part) { fail WrongAnswer { job } }
-      if Clock.monotonic() - start > limit { break }
-    }
-
-    taken = Clock.monotonic() - start
-    if taken <= limit {
-      Console.print("{job}: {taken.ms()} ms")
-      return
-    }
+  for attempt in 1..=tries {
+    taken = time_of(job, parts, limit, is_right)
+    if taken <= limit { return report(job, taken) }
+    if attempt == tries { fail TooSlow { job, taken, limit } }
   }
-
-  fail TooSlow { job, limit }
 }
 
 // Each issue of a daily paper is drafted inside the one before, and moved out the next day.

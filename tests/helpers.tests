@@ -1,3 +1,9 @@
+// What the tests in this folder share.
+//
+// tests/ holds the tests that `stet test` runs, which use the package as a caller would. The
+// scripts that time it, or build a project around it, are in test/. Two of those use the programs
+// in importer/ and upgrader/.
+
 import bytes
 import json
 import pathtime { Action, Change, History, Id, Period, Reason, Refusal, Step, Subject }
