@@ -1,10 +1,28 @@
 # pathtime
 
-A Stet package that records the creations, renames, moves and removals in a hierarchy, such as
-folders or departments. It tells you what a path meant on a date, where that item lives now, every
-path that it has had, and what was under it during a period.
+An old report cites a folder or a department by a path that no longer exists. This Stet package
+finds out what became of it.
 
-Add it with `stet add DIR local/pathtime`, where DIR is this folder.
+You give it the dated creations, renames, moves and removals in a hierarchy, and it keeps them in a
+`History`. Each folder, file or department there is an *item*, which keeps its id whatever happens
+to its path. The history can then tell you what a path meant on a date, where that item lives now,
+every path that it has had, and what was under it during a period.
+
+The answers to those questions are proved to be right for the changes that were recorded. Speed, the
+saved formats and parts of correcting a history are only tested. See [What's proved](#whats-proved).
+
+## A first program
+
+In an empty folder, make a project and add the package to it. In place of DIR, write the path of the
+folder that holds this README.
+
+```sh
+stet new . tool empty
+stet add DIR local/pathtime
+```
+
+Replace all of src/main.stet with this program. It records a department whose parent is renamed, and
+then follows its old path.
 
 ```stet
 import local/pathtime { History, Period }
@@ -18,7 +36,7 @@ fn main() {
   emea = history.create(on("2019-01-01"), "/Sales/EMEA")
   history.rename(on("2022-07-01"), "/Sales", "Revenue")
 
-  // A report from 2020 cites /Sales/EMEA. This prints "now at /Revenue/EMEA".
+  // A report from 2020 cites /Sales/EMEA. Where is that today?
   match history.follow("/Sales/EMEA", on("2020-06-30"), Clock.now())?.whereabouts {
     some(:lives_at(path)) => Console.print("now at {path}")
     some(:removed(removal)) => Console.print("removed from {removal.last_path}")
@@ -30,7 +48,22 @@ fn main() {
 }
 ```
 
-demo/main.stet is a longer example.
+Run it from the same folder.
+
+```sh
+stet run
+```
+
+This is all that it prints.
+
+```text
+now at /Revenue/EMEA
+/Sales/EMEA from 2019-01-01T00:00:00.000Z
+/Revenue/EMEA from 2022-07-01T00:00:00.000Z
+1 item has been under Sales
+```
+
+For a longer example, run `stet run demo/main.stet` in the package's own folder.
 
 ## Recording
 
@@ -252,6 +285,18 @@ file, and bear in mind that the memory can grow with the square of it.
 
 ## What's proved
 
+Stet proves the package's main promises for every possible history. At any moment, a path names at
+most one item, and a reused name never joins two items' histories. An item's paths cover its
+lifetime with no gap or overlap, even when its ancestors are renamed or moved. Following an old path
+leads to the item that had it, and a search finds all that was under an ancestor and nothing else. A
+change or a correction that's refused alters no event and no path.
+
+Other things are only tested. The main ones are when a correction is accepted and that it does just
+what its steps say, which reason a refusal gives, saving as JSON or bytes, how calls slow down as a
+history grows, and that no call panics or runs forever.
+
+### In detail
+
 An item "has a path" at a moment if its name and its ancestors' names at that moment spell it out.
 An "event" is a change as it's stored. All of this holds for every history, including one that has
 had backdated changes, corrections or refusals, or was read back.
@@ -307,7 +352,8 @@ had backdated changes, corrections or refusals, or was read back.
   and the item was below it. Items come once each, by id, with periods that are in order and don't
   touch. It lists the contents of no folder but the ancestor and those that it reports.
 
-**Where the proofs stop**
+### Where the proofs stop
+
 - They cover calls that return or refuse. That no call panics or runs forever is only tested. A few
   internal checks still run, and would panic at a bug.
 - meaning.stet and the files in definitions/ define what an event and a change mean, and which are
@@ -325,7 +371,7 @@ had backdated changes, corrections or refusals, or was read back.
   - which reason, subject and message a refusal gives;
   - writing events as JSON or bytes, and reading them;
   - that a history is `==` to its old self after a refusal, or after being read back;
-  - that a program that imports the package can be released, and upgraded from before corrections;
+  - that a program that imports the package can be released, and upgraded from earlier releases;
   - that lookups, searches and corrections don't slow down faster than the history and the answer
     grow, that a search doesn't slow down as other folders fill, and that refusing a change at its
     own moment doesn't slow down with later ones. The other costs are only measured.
@@ -334,3 +380,25 @@ The main tests compare random histories with a plain model that keeps each whole
 use backdated changes, batches and corrections, dates from a microsecond to centuries apart, names
 that differ only in spaces, case or accents, and damaged lists of events. Others record one random
 log in many orders, with saves in between.
+
+## Working on the package
+
+Start with pathtime.stet, which has every public call and its claims.
+
+| Where | What's there |
+|-|-|
+| merging.stet, correcting.stet | These carry out a batch and a correction. replaying.stet has the steps that they share. |
+| restoring.stet, retiring.stet | These read saved events back, and keep retired ids. |
+| given_paths.stet | This checks and fills in the paths that an event holds. |
+| journal.stet, events.stet, tree.stet, timeline.stet | These keep the events, and where each item was at every moment. |
+| descendants.stet, holders.stet, spans.stet, lifetime.stet | These answer `under`, `follow_during`, `paths` and `lifetime`. |
+| meaning.stet, definitions/, proofs/ | These have the terms that the claims use, and the lemmas that prove them. |
+| tests/ | These are the ordinary tests and the model. A few small modules have a .tests file beside them too. |
+| test/ | These scripts time the package, and release and upgrade programs that import it. |
+
+**Editing the code that saves a history or reads it back can stop the build of every program that
+saves one.** The top of restoring.stet says which code that is.
+
+In the package's folder, `stet test` runs the ordinary tests, `stet test --scripts` runs the scripts
+too, and `stet prove` proves the claims. Before a change lands, it has to pass
+`stet prove --thorough` and `stet test --thorough --scripts`.

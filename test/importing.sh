@@ -9,10 +9,20 @@ package=$PWD
 work=$(mktemp -d)
 trap 'rm -rf "$work"' EXIT
 
-cd "$work"
-stet new app tool empty > /dev/null
-cd app
-stet add "$package" local/pathtime
+# Prints the block in README.md that has this language and number.
+block() {
+  awk -v fence="\`\`\`$1" -v wanted="$2" \
+    '$0 == fence { inside = ++seen == wanted; next } /^```/ { inside = 0 } inside' \
+    "$package/README.md"
+}
+
+# The first program runs just as README.md shows it, from an empty folder.
+mkdir "$work/app"
+cd "$work/app"
+block sh 1 | sed 's/DIR/"$DIR"/' | DIR=$package sh -eu
+block stet 1 > src/main.stet
+block sh 2 | sh -eu > "$work/printed"
+block text 1 | diff - "$work/printed"
 
 # Releases src/main.stet, and compares what it prints with the standard input.
 expect_release() {
@@ -33,8 +43,7 @@ END
 # release has to prove that each can only stop where it says `panic`.
 example() {
   printf 'must only panic explicitly\n\n'
-  awk -v wanted="$1" '/^```stet/ { inside = ++seen == wanted; next } /^```/ { inside = 0 } inside' \
-    "$package/README.md"
+  block stet "$1"
 }
 
 example 1 > src/main.stet
