@@ -46,6 +46,7 @@ pub fn of(tree: Tree, ancestor: Id, period: Period) -> List<Descendant> {
   spec var now = period.from
   spec search = Search { tree, ancestor, period }
   loop {
+    // The agenda has all that's still to happen in the ancestor, and in whatever has been under it.
     invariant period.has(now) and is_watched(search, stays, agenda, now)
 
     // The stays are right until `now`. Whatever is wrong at `now` has a crossing still to come, or

@@ -87,23 +87,12 @@ fn merge(
     invariant recorded(before, retired, sorted[..done]) == events_of(journal.log) + later[redone..]
     invariant events_of(old journal.log).is_prefix_of(events_of(journal.log))
     invariant every j in redone..later.size { is_new(events_of(journal.log), later[j]) }
-    invariant every j in done..order.size {
-      every event in events_of(journal.log) { event.at <= changes[order[j]].at }
-    }
-
-    invariant has_ids_to(events_of(journal.log), created_count) and has_ids_to(later, created_count)
     invariant created_count
       == events_of(journal.log).count(is_creation) + later[redone..].count(is_creation) + retired
-    invariant every at: Moment {
-      if changes.all(change => at < change.at) and later.all(event => at < event.at) {
-        journal.tree.agrees_with(old journal.tree, at)
-      }
-    }
 
     change = changes[position]
     due = redone + later[redone..].partition_point(event => event.at <= change.at)
     spec past = events_of(journal.log) + later[redone..due]
-    prove recorded(before, retired, sorted[..done]) == past + later[due..]
     proof if not is_possible(past) { stays_wrong(before, retired, sorted, done, past) }
     reapply_all(edit journal, later[redone..due])
     redone = due

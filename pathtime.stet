@@ -311,7 +311,6 @@ pub fn History.record_all(edit self, changes: [Change]) -> List<Id> fails Refusa
   kept = (@journal.log.find_last_where(step => step.event.at <= first.at) else -1) + 1
   rewrite(edit @journal, edit @created_count, kept, (journal, created_count, later) => {
     prove before == events_of(journal.log) + later
-    prove every event in later { is_new(events_of(journal.log), event) }
     merge(edit journal, edit created_count, changes, later)
   })
 }

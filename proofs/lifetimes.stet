@@ -149,7 +149,6 @@ proof fn one_event(events: [Event], earlier: [Event], last: Event, item: Id) {
 
   moved = last.item
   parents_were_created(earlier)
-  prove differ_in(earlier, events, moved)
   if reaches(earlier, item, moved) {
     unaffected(earlier, events, moved, item, moved)
     by_way_of(earlier, item, moved, root)

@@ -118,10 +118,7 @@ proof fn places_differ(events: [Event]) {
 
   decreases events.size
 
-  if events.last() is some(last) {
-    places_differ(events[..events.size - 1])
-    unfold allows(events[..events.size - 1], last)
-  }
+  if events.last() is some(last) { places_differ(events[..events.size - 1]) }
 }
 
 // The place that the last event's item came from is still free.
@@ -134,7 +131,5 @@ pub proof fn can_undo(tree: Tree, events: [Event], earlier: [Event], last: Event
   places_differ(earlier)
   prove every at: Moment {
     if at >= last.at { matches(tree, at, events) }
-  } by {
-    seen_at(tree, events, at)
   }
 }

@@ -189,13 +189,14 @@ proof fn goes_wrong(
   tree.climb(search.tree, item, search.ancestor, now)
   tree.climb(search.tree, item, search.ancestor, at)
 
-  // If it has gone out, its old parent was watched. If it has come in, its new one was.
   rest = Period { from: now, until: search.period.until }
   if search.tree.parent(item, now) is some(parent) {
+    // If it has gone out, its old parent was watched.
     unfold agenda.covers(search.tree, parent, rest)
   }
 
   if search.tree.parent(item, at) is some(parent) {
+    // If it has come in, its new one was.
     unfold agenda.covers(search.tree, parent, rest)
   }
 }
